@@ -1,0 +1,34 @@
+// The pieces of track, and the shape of a ramp. All lengths here are in centimeters.
+
+pub const sections = 4
+pub const section_width = 100
+
+// Every ramp begins with the same short slope, so that a ball is moving when it meets a flat.
+pub const launch_width = 50
+pub const launch_drop = 30
+
+pub const max_height = 150
+
+pub type Section = Int where 0 <= it < sections
+pub type Height = Int where 1 <= it <= max_height
+
+// A slope runs straight down. A hump runs straight up to its middle, and as far down again.
+pub type Piece = slope(Height) | flat | hump(Height)
+
+pub type Ramp = [Piece; sections]
+
+// How far the piece's end is below its beginning.
+pub fn Piece.descent(self) -> Int {
+  match self {
+    :slope(height) => height
+    :flat | :hump(_) => 0
+  }
+}
+
+// How far the piece's highest point is above its beginning.
+pub fn Piece.rise(self) -> Int {
+  match self {
+    :hump(height) => height
+    :flat | :slope(_) => 0
+  }
+}
