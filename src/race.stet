@@ -1,0 +1,45 @@
+// Two balls, and which of them wins.
+import ./physics { Outcome, Run }
+import ./track { Ramp, Section }
+
+pub table Side | title: Str {
+  red          | "Red"
+  blue         | "Blue"
+}
+
+pub fn Side.other(self) -> Side {
+  claim result != self
+
+  if self is :red { :blue } else { :red }
+}
+
+// The place for one piece.
+pub data Slot { side: Side, section: Section }
+
+pub data Race { red: Ramp, blue: Ramp }
+
+pub fn Race.ramp(self, side: Side) -> Ramp {
+  if side is :red { @red } else { @blue }
+}
+
+pub fn Race.run(self, side: Side) -> Run { physics.roll(@ramp(side)) }
+
+pub fn Race.winner(self) -> Side? { winner(@run(:red).outcome, @run(:blue).outcome) }
+
+spec fn beats(ball: Outcome, rival: Outcome) -> Bool {
+  ball is :finished(time) and not (rival is :finished(rival_time) and rival_time <= time)
+}
+
+// Returns none for a draw, which is a dead heat or a race that neither ball finishes.
+pub fn winner(red: Outcome, blue: Outcome) -> Side? {
+  claim (result == :red) == beats(red, blue)
+  claim (result == :blue) == beats(blue, red)
+
+  match (red, blue) {
+    (:finished(red_time), :finished(blue_time)) if red_time < blue_time => :red
+    (:finished(red_time), :finished(blue_time)) if blue_time < red_time => :blue
+    (:finished(_), :stalled(_)) => :red
+    (:stalled(_), :finished(_)) => :blue
+    (:finished(_), :finished(_)) | (:stalled(_), :stalled(_)) => none
+  }
+}

@@ -1,0 +1,15 @@
+const quick: Ramp = [:slope(100), :slope(40), :slope(20), :flat]
+const slow: Ramp = [:flat, :slope(20), :slope(40), :slope(100)]
+const blocked: Ramp = [:hump(40), :flat, :flat, :flat]
+
+test "the same pieces win with the steepest first" {
+  expect Race { red: quick, blue: slow }.winner() == :red
+  expect Race { red: slow, blue: quick }.winner() == :blue
+}
+
+test "any finish beats a stall" { expect Race { red: blocked, blue: slow }.winner() == :blue }
+
+test "a dead heat is a draw, and so are two stalls, wherever they happen" {
+  expect Race { red: quick, blue: quick }.winner() is none
+  expect Race { red: blocked, blue: [:flat, :flat, :flat, :hump(40)] }.winner() is none
+}
