@@ -1,0 +1,29 @@
+// Fills the box for a new game.
+import random
+import ./track { Height, Piece }
+
+// That's two more than the ramps need, so that even the last picker has a choice.
+pub const box_size = 10
+
+// Two pieces may have the same shape, so a piece is known by its position in the deal.
+pub type PieceId = Int where 0 <= it < box_size
+pub type Deal = [Piece; box_size]
+
+const slope_heights: List<Height> = [10, 20, 30, 40, 50, 60, 70, 80, 100, 120]
+const hump_heights: List<Height> = [10, 20, 40, 50]
+
+// Six slopes from the steepest down, two flats and two humps.
+pub fn deal(edit rng: random.Rng) -> Deal {
+  var pieces: Deal = [:flat; box_size]
+  for i, height in rng.sample(slope_heights, 6).sorted().reversed() { pieces[i] = :slope(height) }
+  for i, height in rng.sample(hump_heights, 2).sorted() { pieces[8 + i] = :hump(height) }
+  pieces
+}
+
+test "a box has six different slopes, two flats and two different humps" (seed: Int) {
+  var rng = random.new(seed)
+  pieces = deal(edit rng)
+  expect pieces.count(piece => piece is :slope(_)) == 6
+  expect pieces.count(piece => piece is :hump(_)) == 2
+  expect Set.of(pieces).size == 9
+}

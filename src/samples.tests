@@ -1,0 +1,45 @@
+// Games for the other tests to start from.
+import random
+import ./deal { Deal, PieceId }
+import ./game { Game }
+import ./race { Side, Slot }
+
+pub type Turns = Int where 0 <= it <= 8
+
+pub const pieces: Deal = [
+  :slope(100),
+  :slope(80),
+  :slope(60),
+  :slope(40),
+  :slope(20),
+  :slope(10),
+  :flat,
+  :flat,
+  :hump(20),
+  :hump(40),
+]
+
+// A game with the pieces above, in which `picker` is about to offer one.
+pub fn built(red: game.Layout, blue: game.Layout, picker: Side = :red) -> Game {
+  placed = red.count(id => id is not none) + blue.count(id => id is not none)
+  var state = Game(pieces, if placed % 2 == 0 { picker } else { picker.other() })
+  for slot in state.free_slots() {
+    layout = if slot.side is :red { red } else { blue }
+    if layout[slot.section] is some(id) { state = state.after(:offer(id)).after(:place(slot)) }
+  }
+
+  state
+}
+
+// A random deal after some random turns.
+pub fn played(seed: Int, turns: Turns) -> Game {
+  var rng = random.new(seed)
+  var state = Game(deal.deal(edit rng), Side.all[rng.below(2)])
+  for _ in 0..turns {
+    id = rng.choice(state.unused_pieces()) else panic("the box outlasts the slots")
+    slot = rng.choice(state.free_slots()) else panic("there's a slot for each turn")
+    state = state.after(:offer(id)).after(:place(slot))
+  }
+
+  state
+}
