@@ -10,6 +10,10 @@ const micrometers_per_cm = 10_000
 // A finish holds the time. A ball that stalls rolls back from the hump in that section.
 pub type Outcome = finished(Int) | stalled(Section)
 
+pub fn Outcome.time(self) -> Int? {
+  if self is :finished(time) { time } else { none }
+}
+
 // The ball at one point of its run.
 pub data Split {
   depth: Int,     // centimeters below the start

@@ -1,0 +1,75 @@
+// How the race looks from half-built ramps, over every way to complete them from the box.
+import ./deal { PieceId }
+import ./game { Game, Layout, ramp_of }
+import ./physics { Outcome }
+import ./race { Side }
+
+pub data Prospects {
+  wins: Int,
+  mean_time: Int?,  // microseconds, over the completions in which the ball finishes
+  may_stall: Bool,
+}
+
+pub data Forecast { races: Int, red: Prospects, blue: Prospects }
+
+pub fn Forecast.prospects(self, side: Side) -> Prospects {
+  if side is :red { @red } else { @blue }
+}
+
+// One way to complete one ramp. `taken` has a bit for each piece that it takes from the box.
+data Completion { taken: Int, outcome: Outcome }
+
+// Each ramp's completions are timed once, and then paired, which is far quicker than running both
+// balls for every pair.
+pub fn forecast(game: Game) -> Forecast {
+  reds = completions(game, :red)
+  blues = completions(game, :blue)
+  var races = 0, red_wins = 0, blue_wins = 0
+  for red in reds {
+    for blue in blues {
+      if (red.taken & blue.taken) != 0 { continue }
+      winner = race.winner(red.outcome, blue.outcome)
+      races += 1
+      if winner == :red { red_wins += 1 }
+      if winner == :blue { blue_wins += 1 }
+    }
+  }
+
+  Forecast { races, red: summarize(reds, red_wins), blue: summarize(blues, blue_wins) }
+}
+
+// Each completion of a ramp is in equally many races, so their mean is also the races' mean.
+fn summarize(ramps: [Completion], wins: Int) -> Prospects {
+  times = ramps.filter_map(ramp => ramp.outcome.time())
+  Prospects {
+    wins,
+    mean_time: if times.is_empty() { none } else { times.sum() / times.size },
+    may_stall: times.size < ramps.size,
+  }
+}
+
+fn completions(game: Game, side: Side) -> List<Completion> {
+  var found = List<Completion>()
+  add_completions(edit found, game, game.layout(side), game.unused_pieces(), 0)
+  found
+}
+
+fn add_completions(
+  edit found: List<Completion>,
+  game: Game,
+  layout: Layout,
+  box: [PieceId],
+  taken: Int,
+) {
+  section = layout.find(none) else {
+    found.push(Completion { taken, outcome: physics.roll(ramp_of(layout, game.pieces)).outcome })
+    return
+  }
+
+  var filled = layout
+  for id in box {
+    if (taken & (1 << id)) != 0 { continue }
+    filled[section] = id
+    add_completions(edit found, game, filled, box, taken | (1 << id))
+  }
+}
