@@ -43,3 +43,18 @@ pub fn winner(red: Outcome, blue: Outcome) -> Side? {
     (:finished(_), :finished(_)) | (:stalled(_), :stalled(_)) => none
   }
 }
+
+// How far a ball is ahead of its rival. Being the only one to finish outranks any lead in time.
+pub data Lead { finishes: Int, time: Int }
+
+pub Lead is Ordered
+
+// A ball that doesn't finish has no time.
+pub fn lead(own_time: Int?, rival_time: Int?) -> Lead {
+  match (own_time, rival_time) {
+    (some(own), some(rival)) => Lead { finishes: 0, time: rival - own }
+    (some(_), none) => Lead { finishes: 1, time: 0 }
+    (none, some(_)) => Lead { finishes: -1, time: 0 }
+    (none, none) => Lead { finishes: 0, time: 0 }
+  }
+}

@@ -13,3 +13,8 @@ test "a dead heat is a draw, and so are two stalls, wherever they happen" {
   expect Race { red: quick, blue: quick }.winner() is none
   expect Race { red: blocked, blue: [:flat, :flat, :flat, :hump(40)] }.winner() is none
 }
+
+test "leads run from a lone stall up to a lone finish" {
+  expect lead(none, 1) < lead(900, 1) < lead(5, 5) < lead(1, 900) < lead(900, none)
+  expect lead(none, none) == lead(5, 5)
+}

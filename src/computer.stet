@@ -1,0 +1,54 @@
+// How the computer picks and places.
+import ./deal { PieceId }
+import ./forecast { Forecast }
+import ./game { Game, Move }
+import ./race { Lead, Side, Slot }
+
+// A slot for the piece on offer, and how the race looks once it's there.
+pub data Placement { slot: Slot, forecast: Forecast }
+
+// Ranks forecasts for one side by wins less losses, and then by the lead in mean time. Forecasts
+// for the same turn count equally many races.
+fn worth(outlook: Forecast, side: Side) -> (Int, Lead) {
+  own = outlook.prospects(side)
+  rival = outlook.prospects(side.other())
+  (own.wins - rival.wins, race.lead(own.mean_time, rival.mean_time))
+}
+
+// The placer's pair of choices for the piece on offer: the best slot on their own ramp, and the
+// best on the picker's. A full ramp leaves only one.
+pub fn choices(game: Game) -> List<Placement> {
+  placer = game.mover()
+  [placer, placer.other()].filter_map(side => {
+    slots = game.free_slots().filter(slot => slot.side == side)
+    placements =
+      slots.map(slot => Placement { slot, forecast: forecast.forecast(game.after(:place(slot))) })
+    best_for(placer, placements)
+  })
+}
+
+fn best_for(placer: Side, placements: [Placement]) -> Placement? {
+  placements.max_by(placement => worth(placement.forecast, placer))
+}
+
+fn best_placement(game: Game) -> Placement {
+  best_for(game.mover(), choices(game)) else panic("an unfinished game has a free slot")
+}
+
+// The piece whose better choice does the placer least good.
+fn most_awkward_piece(game: Game) -> PieceId {
+  placer = game.picker.other()
+  box = game.unused_pieces()
+  worths = box.map(id => worth(best_placement(game.after(:offer(id))).forecast, placer))
+  box[worths.find_min_by(value => value) else panic("the box outlasts the slots")]
+}
+
+pub fn best_move(game: Game) -> Move {
+  require not game.is_complete()
+
+  if game.offered is none {
+    :offer(most_awkward_piece(game))
+  } else {
+    :place(best_placement(game).slot)
+  }
+}

@@ -1,0 +1,46 @@
+import ./samples
+
+test "the computer keeps a steep slope for the top of its own ramp" {
+  picker = each(Side.all)
+  offered = Game(samples.pieces, picker).after(:offer(0))
+  expect best_move(offered) == :place(Slot { side: picker.other(), section: 0 })
+}
+
+test "the computer blocks the picker's ramp with a tall hump" {
+  picker = each(Side.all)
+  offered = Game(samples.pieces, picker).after(:offer(9))
+  expect best_move(offered) == :place(Slot { side: picker, section: 0 })
+}
+
+test "the pair of choices is to keep or to give, until one ramp is full" {
+  open = samples.built([0, 1, none, none], [2, 3, none, none]).after(:offer(4))
+  expect choices(open).map(choice => choice.slot.side) == [:blue, :red]
+
+  forced = samples.built([0, none, none, none], [1, 2, 3, 5]).after(:offer(4))
+  expect choices(forced).map(choice => choice.slot.side) == [:red]
+}
+
+// Blue's wins less its losses, in the best of all the slots for a piece that Red offers.
+fn most_for_blue(game: Game, id: PieceId) -> Int {
+  outlooks =
+    game.free_slots().map(slot => forecast.forecast(game.after(:offer(id)).after(:place(slot))))
+  outlooks.map(outlook => outlook.blue.wins - outlook.red.wins).max() else panic("a slot is free")
+}
+
+test "no other offer would leave the placer with less" {
+  game = samples.built([none, each(0, 4, 9), none, none], [none, none, 3, none])
+  :offer(chosen) = best_move(game) else panic("it's a turn to offer")
+  least = most_for_blue(game, chosen)
+  expect game.unused_pieces().all(id => most_for_blue(game, id) >= least)
+}
+
+test "the computer's move is always allowed" {
+  for seed in 0..12 {
+    var game = samples.played(seed, 2 + seed % 6)
+    while not game.is_complete() {
+      move = best_move(game)
+      expect game.refusal(move) is none
+      game = game.after(move)
+    }
+  }
+}
