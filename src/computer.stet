@@ -1,8 +1,12 @@
 // How the computer picks and places.
 import ./deal { PieceId }
+import ./endgame
 import ./forecast { Forecast }
 import ./game { Game, Move }
 import ./race { Lead, Side, Slot }
+
+// With this few turns left, it searches every line of play. A fifth gained next to nothing.
+const endgame_turns = 4
 
 // A slot for the piece on offer, and how the race looks once it's there.
 pub data Placement { slot: Slot, forecast: Forecast }
@@ -46,7 +50,9 @@ fn most_awkward_piece(game: Game) -> PieceId {
 pub fn best_move(game: Game) -> Move {
   require not game.is_complete()
 
-  if game.offered is none {
+  if game.free_slots().size <= endgame_turns {
+    endgame.best_move(game)
+  } else if game.offered is none {
     :offer(most_awkward_piece(game))
   } else {
     :place(best_placement(game).slot)

@@ -44,3 +44,28 @@ test "the computer's move is always allowed" {
     }
   }
 }
+
+// Whether the side can force a win, with its moves chosen freely or by the computer.
+fn forces_win(game: Game, side: Side, by_computer: Bool) -> Bool {
+  if game.is_complete() { return game.race().winner() == side }
+  if game.mover() != side {
+    return game.moves().all(move => forces_win(game.after(move), side, by_computer))
+  }
+
+  moves: List<Move> = if by_computer { [best_move(game)] } else { game.moves() }
+  moves.any(move => forces_win(game.after(move), side, by_computer))
+}
+
+test "in the last four turns, the computer never lets a forced win slip" {
+  for seed in 0..25 {
+    game = samples.played(seed, 4)
+    for side in Side.all {
+      expect forces_win(game, side, true) == forces_win(game, side, false)
+    }
+  }
+}
+
+test "the computer doesn't leave its top slot for the last picker to block" {
+  game = samples.built([none, 0, 1, none], [3, 4, 5, none], picker: :blue).after(:offer(6))
+  expect best_move(game) == :place(Slot { side: :red, section: 0 })
+}

@@ -68,6 +68,12 @@ pub fn Game.free_slots(self) -> List<Slot> {
   free
 }
 
+// What the mover may do, until the ramps are complete.
+pub fn Game.moves(self) -> List<Move> {
+  if @offered is none { return @unused_pieces().map(id => Move.offer(id)) }
+  @free_slots().map(slot => Move.place(slot))
+}
+
 pub fn Game.refusal(self, move: Move) -> Refusal? {
   if @is_complete() { return :ramps_complete }
 

@@ -58,3 +58,7 @@ pub fn lead(own_time: Int?, rival_time: Int?) -> Lead {
     (none, none) => Lead { finishes: 0, time: 0 }
   }
 }
+
+pub fn Race.lead(self, side: Side) -> Lead {
+  lead(@run(side).outcome.time(), @run(side.other()).outcome.time())
+}
