@@ -10,7 +10,9 @@ pub type PieceId = Int where 0 <= it < box_size
 pub type Deal = [Piece; box_size]
 
 const slope_heights: List<Height> = [10, 20, 30, 40, 50, 60, 70, 80, 100, 120]
-const hump_heights: List<Height> = [10, 20, 40, 50]
+
+// Only the tallest can stop a ball. With more of those, a third of good games ended in a stall.
+const hump_heights: List<Height> = [10, 15, 20, 25, 35]
 
 // Six slopes from the steepest down, two flats and two humps.
 pub fn deal(edit rng: random.Rng) -> Deal {
@@ -26,4 +28,5 @@ test "a box has six different slopes, two flats and two different humps" (seed: 
   expect pieces.count(piece => piece is :slope(_)) == 6
   expect pieces.count(piece => piece is :hump(_)) == 2
   expect Set.of(pieces).size == 9
+  expect pieces.count(piece => piece.rise() >= track.launch_drop) <= 1
 }
