@@ -1,0 +1,41 @@
+// How pieces, slots and measurements are written.
+import ./deal { PieceId }
+import ./physics { million }
+import ./race { Slot }
+import ./track { Piece }
+
+pub fn letter(id: PieceId) -> Text { "{Char(u8(Int('A') + id))}" }
+
+pub fn slot(place: Slot) -> Text { "{place.side.title.first_bytes(1)}{place.section + 1}" }
+
+// For a sentence.
+pub fn piece(shape: Piece) -> Text {
+  match shape {
+    :slope(height) => "{height} cm slope"
+    :flat => "flat"
+    :hump(height) => "{height} cm hump"
+  }
+}
+
+// For a table or a picture.
+pub fn label(shape: Piece) -> Text {
+  match shape {
+    :slope(height) => "slope {height}"
+    :flat => "flat"
+    :hump(height) => "hump {height}"
+  }
+}
+
+pub fn millionths(amount: Int, places: Int) -> Text {
+  (F64(amount) / F64(million)).to_fixed(places)
+}
+
+pub fn seconds(time: Int) -> Text { "{millionths(time, 3)} s" }
+
+// A photo finish gets more places, so that nobody wins by 0.000 s.
+pub fn gap(time: Int) -> Text { "{millionths(time, if time < 1000 { 6 } else { 3 })} s" }
+
+expect (letter(0), letter(9)) == ("A", "J")
+expect slot(Slot { side: :blue, section: 3 }) == "B4"
+expect seconds(2_520_842) == "2.521 s"
+expect (gap(1), gap(1000)) == ("0.000001 s", "0.001 s")
