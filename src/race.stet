@@ -62,3 +62,13 @@ pub fn lead(own_time: Int?, rival_time: Int?) -> Lead {
 pub fn Race.lead(self, side: Side) -> Lead {
   lead(@run(side).outcome.time(), @run(side.other()).outcome.time())
 }
+
+// There's no contest once a ball has stalled.
+pub type Standing = ahead(Side, time: Int) | level | no_contest
+
+pub fn Race.standing_after(self, section: Section) -> Standing {
+  red = @run(:red).splits.get(section + 1) else return :no_contest
+  blue = @run(:blue).splits.get(section + 1) else return :no_contest
+  if red.time == blue.time { return :level }
+  :ahead(if red.time < blue.time { :red } else { :blue }, (red.time - blue.time).abs())
+}
