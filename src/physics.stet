@@ -5,7 +5,7 @@
 import ./track { Piece, Ramp, Section, launch_drop, launch_width, section_width, sections }
 
 pub const million = 1_000_000
-const micrometers_per_cm = 10_000
+pub const micrometers_per_cm = 10_000
 
 // A finish holds the time. A ball that stalls rolls back from the hump in that section.
 pub type Outcome = finished(Int) | stalled(Section)
@@ -20,6 +20,8 @@ pub data Split {
   distance: Int,  // micrometers along the track
   time: Int,      // microseconds since the start
 }
+
+pub const start = Split { depth: 0, distance: 0, time: 0 }
 
 // Only `roll` can make one of these. Split i is where the ball enters section i, and a ball that
 // finishes has one more, at the finish line.
@@ -75,7 +77,7 @@ pub fn roll(ramp: Ramp) -> Run {
   claim if result.outcome is :stalled(section) { not is_below_start(ramp, section) }
   claim every split in result.splits { split.depth > 0 }
 
-  var ball = Split { depth: 0, distance: 0, time: 0 }.after_straight(launch_width, launch_drop)
+  var ball = start.after_straight(launch_width, launch_drop)
   var splits: List<Split> = [ball]
   for section, piece in ramp {
     ball = ball.after_piece(piece) else return Run { splits, outcome: :stalled(section) }

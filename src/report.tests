@@ -1,0 +1,61 @@
+import ./track { Ramp }
+
+const steep: Ramp = [:slope(120), :slope(30), :slope(10), :flat]
+const straight: Ramp = [:slope(40); sections]
+const blocked: Ramp = [:hump(10), :hump(35), :flat, :flat]
+
+test "a stall is put down to its hump" {
+  text = report(Race { red: straight, blue: blocked })
+  expect text.ends_with("""
+    B2      hump 35       -  2.05 m/s    stalled
+
+    The deciding piece was the 35 cm hump in B2.
+    The ball had dropped only 30 cm, so it climbed that far and rolled back.
+    """)
+}
+
+test "the loser's bad piece can decide, but a piece that both have can't" {
+  final = Race { red: [:flat, :slope(30), :flat, :flat], blue: [:flat, :hump(25), :flat, :flat] }
+  expect deciding_slot(final, :red) == Slot { side: :blue, section: 1 }
+}
+
+test "a draw has no deciding piece" {
+  ramp = each(steep, blocked)
+  expect findings(Race { red: ramp, blue: ramp }) == ["In a draw, there's no deciding piece."]
+}
+
+test "each way that a swap can turn out" {
+  expect result_of(Race { red: steep, blue: straight }, :red) == "Red still wins by 0.116 s"
+  expect result_of(Race { red: straight, blue: steep }, :red) == "Blue wins by 0.116 s"
+  expect result_of(Race { red: blocked, blue: steep }, :red) == "Red stalls"
+  expect result_of(Race { red: steep, blue: steep }, :red) == "it's a draw"
+}
+
+test "any race that's won has a deciding piece, and a report that fits" (final: Race) {
+  text = report(final)
+  expect text.contains("The deciding piece") == (final.winner() is not none)
+  expect text.lines().all(line => line.size < 80)
+}
+
+test "the report on a steep ramp against a straight one" {
+  expect report(Race { red: steep, blue: straight }) == """
+    Red     Piece       Depth  Speed in  Speed out     Took    Clock
+    Launch  slope 30    30 cm  0.00 m/s   2.05 m/s  0.569 s  0.569 s
+    R1      slope 120  150 cm  2.05 m/s   4.58 m/s  0.471 s  1.040 s
+    R2      slope 30   180 cm  4.58 m/s   5.02 m/s  0.217 s  1.258 s
+    R3      slope 10   190 cm  5.02 m/s   5.16 m/s  0.197 s  1.455 s
+    R4      flat       190 cm  5.16 m/s   5.16 m/s  0.194 s  1.649 s
+
+    Blue    Piece      Depth  Speed in  Speed out     Took    Clock
+    Launch  slope 30   30 cm  0.00 m/s   2.05 m/s  0.569 s  0.569 s
+    B1      slope 40   70 cm  2.05 m/s   3.13 m/s  0.416 s  0.985 s
+    B2      slope 40  110 cm  3.13 m/s   3.92 m/s  0.305 s  1.290 s
+    B3      slope 40  150 cm  3.92 m/s   4.58 m/s  0.253 s  1.543 s
+    B4      slope 40  190 cm  4.58 m/s   5.16 m/s  0.221 s  1.765 s
+
+    Red took the lead for good in section 2.
+    Red's track was 0.30 m longer, but speed made up for it.
+    The deciding piece was the 120 cm slope in R1.
+    Swap it with the 40 cm slope in B1, and Blue wins by 0.163 s.
+    """
+}
