@@ -1,0 +1,38 @@
+// What a player can type. Case and spaces don't matter.
+import ./deal { PieceId }
+import ./game { Move }
+import ./race { Slot }
+import ./track { Section }
+
+pub type Command = play(Move) | board | help | quit
+
+pub fn parse(line: Str) -> Command? {
+  match normalize(line) {
+    "board" => :board
+    "help" | "?" => :help
+    "quit" | "q" => :quit
+    other => :play(try parse_move(other))
+  }
+}
+
+// An empty line is a yes, and quitting is a no.
+pub fn parse_yes_or_no(line: Str) -> Bool? {
+  match normalize(line) {
+    "" | "y" | "yes" => true
+    "n" | "no" | "q" | "quit" => false
+    else => none
+  }
+}
+
+fn normalize(line: Str) -> Text { line.words().list().join("").lower_ascii() }
+
+fn parse_move(word: [u8]) -> Move? {
+  match word {
+    [letter] => :offer(try PieceId.of(Int(letter) - Int('a')))
+    ['r', digit] => :place(Slot { side: :red, section: try parse_section(digit) })
+    ['b', digit] => :place(Slot { side: :blue, section: try parse_section(digit) })
+    else => none
+  }
+}
+
+fn parse_section(digit: u8) -> Section? { Section.of(Int(digit) - Int('1')) }

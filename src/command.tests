@@ -1,0 +1,17 @@
+import ./words
+
+test "a piece or a slot is typed as it's shown" (id: PieceId, slot: Slot) {
+  expect parse(words.letter(id)) == :play(:offer(id))
+  expect parse(words.slot(slot)) == :play(:place(slot))
+}
+
+test "case and spaces don't matter" {
+  expect parse(" b 2\t") == :play(:place(Slot { side: :blue, section: 1 }))
+  expect parse("b") == :play(:offer(1))
+  expect parse("QUIT") == :quit
+}
+
+test "anything else isn't understood" {
+  expect parse(each("", "k", "1", "r0", "r5", "r11", "a1", "é", "ré")) is none
+  expect parse_yes_or_no("maybe") is none
+}
