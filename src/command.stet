@@ -4,10 +4,11 @@ import ./game { Move }
 import ./race { Slot }
 import ./track { Section }
 
-pub type Command = play(Move) | board | help | quit
+pub type Command = play(Move) | hint | board | help | quit
 
 pub fn parse(line: Str) -> Command? {
   match normalize(line) {
+    "hint" => :hint
     "board" => :board
     "help" | "?" => :help
     "quit" | "q" => :quit

@@ -8,6 +8,8 @@ import ./race { Lead, Side, Slot }
 // With this few turns left, it searches every line of play. A fifth gained next to nothing.
 const endgame_turns = 4
 
+fn is_endgame(game: Game) -> Bool { game.free_slots().size <= endgame_turns }
+
 // A slot for the piece on offer, and how the race looks once it's there.
 pub data Placement { slot: Slot, forecast: Forecast }
 
@@ -27,16 +29,20 @@ pub fn choices(game: Game) -> List<Placement> {
     slots = game.free_slots().filter(slot => slot.side == side)
     placements =
       slots.map(slot => Placement { slot, forecast: forecast.forecast(game.after(:place(slot))) })
-    best_for(placer, placements)
+    best_of(placements, game)
   })
 }
 
-fn best_for(placer: Side, placements: [Placement]) -> Placement? {
-  placements.max_by(placement => worth(placement.forecast, placer))
+fn best_of(placements: [Placement], game: Game) -> Placement? {
+  if is_endgame(game) {
+    placements.max_by(placement => endgame.lead_after(game, :place(placement.slot)))
+  } else {
+    placements.max_by(placement => worth(placement.forecast, game.mover()))
+  }
 }
 
 fn best_placement(game: Game) -> Placement {
-  best_for(game.mover(), choices(game)) else panic("an unfinished game has a free slot")
+  best_of(choices(game), game) else panic("an unfinished game has a free slot")
 }
 
 // The piece whose better choice does the placer least good.
@@ -50,7 +56,7 @@ fn most_awkward_piece(game: Game) -> PieceId {
 pub fn best_move(game: Game) -> Move {
   require not game.is_complete()
 
-  if game.free_slots().size <= endgame_turns {
+  if is_endgame(game) {
     endgame.best_move(game)
   } else if game.offered is none {
     :offer(most_awkward_piece(game))

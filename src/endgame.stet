@@ -3,12 +3,13 @@
 import ./game { Game, Move }
 import ./race { Lead, Side }
 
-// The move that wins by most, or loses by least, if both builders play their best from here on.
+// The mover's lead at the finish, if both builders play their best after this move.
+pub fn lead_after(game: Game, move: Move) -> Lead { final_lead(game.after(move), game.mover()) }
+
 pub fn best_move(game: Game) -> Move {
   require not game.is_complete()
 
-  game.moves().max_by(move => final_lead(game.after(move), game.mover()))
-    else panic("an unfinished game has a move")
+  game.moves().max_by(move => lead_after(game, move)) else panic("an unfinished game has a move")
 }
 
 fn final_lead(game: Game, side: Side) -> Lead {

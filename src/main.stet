@@ -5,7 +5,7 @@ import ./deal
 import ./game { Game }
 import ./race { Side }
 import ./screen
-import ./session
+import ./session { Builder, Builders }
 
 const name = "you-pick-i-place"
 
@@ -14,18 +14,22 @@ const fresh_boxes = 100_000
 
 // A ramp-building duel: one side picks a piece of track, and the other places it.
 data Options {
-  first: Side = :blue,  // who picks first, which is the harder job
-  box: Int?,            // play with box number N, in place of a random one
+  red: Builder = :human,      // who builds for Red
+  blue: Builder = :computer,  // who builds for Blue
+  first: Side = :blue,        // who picks first, which is the harder job
+  box: Int?,                  // play with box number N, in place of a random one
 }
 
-Options is cli.Cli { first as "--first" }
+Options is cli.Cli { red as "--red", blue as "--blue", first as "--first" }
 
 fn main() -> u8 {
   options = cli.read<Options>(name) catch e { return cli.report(e) }
   box = options.box else Random.below(fresh_boxes)
   var rng = random.new(box), input = io.stdin()
   Console.print("YOU PICK, I PLACE (box {box})\n\n{screen.help}")
-  session.play_game(Game(deal.deal(edit rng), options.first), edit input) catch e {
+  Console.print("\n{session.introduction(options.red, options.blue)}")
+  builders = Builders { red: options.red, blue: options.blue }
+  session.play_game(Game(deal.deal(edit rng), options.first), builders, edit input) catch e {
     match e {
       session.Abandoned(_) => Console.print("The race is called off.")
       io.Error(reason) => return io.report(2, "{name}: {reason}")

@@ -11,12 +11,14 @@ fn play(arguments: Str, typed: Str) -> Text {
   run.stdout
 }
 
+const two_people = "--box 1 --blue human"
+
 // Red gets the four steepest slopes, and Blue the flats and the two gentlest.
-const lopsided_game = "a r1 b r2 c r3 d r4 g b1 h b2 e b3 f b4"
+const lopsided_game = "a r1 b r2 c r3 d r4 g b1 h b2 e b3 f"
 
 test "two people play to the end, and read the report" with scenarios {
   with_tool(() => {
-    output = play("--box 1", "{lopsided_game} y")
+    output = play(two_people, "{lopsided_game} y")
     expect output.contains("Blue, which piece do you offer? (A B C D E F G H I J)\nBlue offers A,")
     expect output.contains("Red, where does G go? (B1 B2 B3 B4)\nRed gives Blue the flat, in B1.")
     expect output.contains("Blue keeps the flat, in B2.")
@@ -28,14 +30,14 @@ test "two people play to the end, and read the report" with scenarios {
 test "the report is only for the curious" with scenarios {
   ending = each("", " n", " maybe no", " quit")
   with_tool(() => {
-    output = play("--box 1", lopsided_game + ending)
+    output = play(two_people, lopsided_game + ending)
     expect output.contains("\nRed wins by ") and not output.contains("Speed in")
   })
 }
 
 test "a mistake is explained, and costs no turn" with scenarios {
   with_tool(() => {
-    output = play("--box 1", "zz r1 a b r1 a b r1 help board quit")
+    output = play(two_people, "zz r1 a b r1 a b r1 help board quit")
     expect output.contains(screen.not_understood)
     for reason in [game.Refusal.must_offer, :must_place, :piece_used, :slot_taken] {
       expect output.count(screen.refusal(reason)) == 1
@@ -58,13 +60,26 @@ test "a question is shown before its answer is read" with scenarios {
 
 test "a box's number deals it again" with scenarios {
   with_tool(() => {
-    first = play("", "q")
+    first = play("--first red", "q")
     number = first.lines()[0].trim_prefix("YOU PICK, I PLACE (box ").trim_suffix(")")
-    expect play("--box {number}", "q") == first
+    expect play("--first red --box {number}", "q") == first
   })
 }
 
 test "a wrong option exits with 2" with scenarios {
   arguments = each("--box many", "--first green", "extra")
   with_tool(() => { expect run_command(arguments).exit_code == 2 })
+}
+
+test "the computer teases, gives a hint, and beats a player who takes whatever is next"
+    with scenarios {
+  with_tool(() => {
+    output = play("--box 1", "hint " + "b1 b2 b3 b4 r4 r3 r2 r1 a b c d e f g h i j ".repeat(8))
+    expect output.contains("You are Red")
+    expect output.contains("?\"\nRed, where does ")
+    expect output.count("The computer would choose ") == 1
+    expect not output.contains("Blue, wh")
+    expect output.count("Blue offers") == 4 and output.count("Red offers") == 4
+    expect output.contains("\nBlue wins by ")
+  })
 }

@@ -8,14 +8,15 @@ import ./words
 
 pub const help = """
   One builder picks a piece from the box, and the other places it in a free slot
-  on either ramp. Then they swap jobs. When both ramps are full, the balls race.
+  on either ramp. Then they swap jobs. When both ramps are full, the balls race,
+  and the first to the finish wins.
 
   The deeper a ball is, the faster it goes, so an early drop pays all the way
   down, while a steep slope at the end is just a longer road. A hump slows a slow
   ball most, and one that reaches the starting height stops it altogether.
 
   Type a letter such as C to pick, or a slot such as R1 or B4 to place.
-  You can also type board, help or quit.
+  You can also type hint, board, help or quit.
   """
 
 pub const not_understood = "That isn't a piece, a slot or a command. Type help for help."

@@ -1,27 +1,58 @@
 // Plays a game over standard input and output, in whole lines.
 import io
+import ./advice
 import ./command
 import ./commentary
+import ./computer
 import ./game { Game, Move }
+import ./race { Side }
 import ./report
 import ./screen
+
+pub type Builder = human | computer
+pub data Builders { red: Builder, blue: Builder }
+
+fn Builders.is_human(self, side: Side) -> Bool {
+  (if side is :red { @red } else { @blue }) is :human
+}
+
+pub table introduction(red: Builder, blue: Builder) -> Str {
+  :human    | :computer => "You are Red, and the computer is Blue."
+  :computer | :human    => "You are Blue, and the computer is Red."
+  :human    | :human    => "Red and Blue share the keyboard."
+  :computer | :computer => "The computer plays both sides."
+}
 
 // A player quit, or the input ended, before the ramps were complete.
 pub data Abandoned {}
 
-pub fn play_game(opening: Game, edit input: io.Reader) {
+pub fn play_game(opening: Game, builders: Builders, edit input: io.Reader) {
   var game = opening
   Console.print(screen.board(game))
   while not game.is_complete() {
-    move = ask_for_move(game, edit input)
+    move = next_move(game, builders, edit input)
     Console.print(screen.announcement(game, move))
     game = game.after(move)
-    if move is :place(_) { Console.print(screen.board(game)) }
+    if move is :place(_) {
+      Console.print(screen.board(game))
+    } else if not builders.is_human(game.picker) and advice.tease(game) is some(tease) {
+      Console.print(tease)
+    }
   }
 
   final = game.race()
   Console.print(commentary.call_race(final))
   if confirm("Show the race report?", edit input) { Console.print("\n{report.report(final)}") }
+}
+
+// Nobody is asked where the last piece goes, since there's only one slot left.
+fn next_move(game: Game, builders: Builders, edit input: io.Reader) -> Move {
+  if game.moves() is [only] { return only }
+  if builders.is_human(game.mover()) {
+    ask_for_move(game, edit input)
+  } else {
+    computer.best_move(game)
+  }
 }
 
 fn ask_for_move(game: Game, edit input: io.Reader) -> Move {
@@ -34,6 +65,7 @@ fn ask_for_move(game: Game, edit input: io.Reader) -> Move {
         reason = game.refusal(move) else return move
         Console.print(screen.refusal(reason))
       }
+      some(:hint) => Console.print(advice.hint(game))
       some(:board) => Console.print(screen.board(game))
       some(:help) => Console.print("\n{screen.help}\n")
       some(:quit) => fail Abandoned {}
