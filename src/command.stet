@@ -4,23 +4,24 @@ import ./game { Move }
 import ./race { Slot }
 import ./track { Section }
 
-pub type Command = play(Move) | hint | board | help | quit
+pub type Command = play(Move) | hint | board | help
 
 pub fn parse(line: Str) -> Command? {
   match normalize(line) {
     "hint" => :hint
     "board" => :board
     "help" | "?" => :help
-    "quit" | "q" => :quit
     other => :play(try parse_move(other))
   }
 }
 
-// An empty line is a yes, and quitting is a no.
+pub fn is_quit(line: Str) -> Bool { normalize(line) is "quit" | "q" }
+
+// An empty line is a yes.
 pub fn parse_yes_or_no(line: Str) -> Bool? {
   match normalize(line) {
     "" | "y" | "yes" => true
-    "n" | "no" | "q" | "quit" => false
+    "n" | "no" => false
     else => none
   }
 }

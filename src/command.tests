@@ -8,7 +8,7 @@ test "a piece or a slot is typed as it's shown" (id: PieceId, slot: Slot) {
 test "case and spaces don't matter" {
   expect parse(" b 2\t") == :play(:place(Slot { side: :blue, section: 1 }))
   expect parse("b") == :play(:offer(1))
-  expect parse("QUIT") == :quit
+  expect is_quit("QUIT")
 }
 
 test "anything else isn't understood" {

@@ -55,3 +55,13 @@ pub fn verdict(final: Race) -> Text {
     :stalled(_) => "{winner.title} finishes alone, and wins in {words.seconds(time)}"
   }
 }
+
+pub fn call_match(first: Race, second: Race) -> Text {
+  ending = if race.match_winner(first, second) is some(side) {
+    "{side.title} takes the match!"
+  } else {
+    "The match is drawn!"
+  }
+
+  "\n=== The match ===\nFirst race:  {verdict(first)}.\nReturn race: {verdict(second)}.\n{ending}"
+}

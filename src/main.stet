@@ -29,9 +29,9 @@ fn main() -> u8 {
   Console.print("YOU PICK, I PLACE (box {box})\n\n{screen.help}")
   Console.print("\n{session.introduction(options.red, options.blue)}")
   builders = Builders { red: options.red, blue: options.blue }
-  session.play_game(Game(deal.deal(edit rng), options.first), builders, edit input) catch e {
+  session.play_match(Game(deal.deal(edit rng), options.first), builders, edit input) catch e {
     match e {
-      session.Abandoned(_) => Console.print("The race is called off.")
+      session.Quit(_) => Console.print("Goodbye.")
       io.Error(reason) => return io.report(2, "{name}: {reason}")
     }
   }

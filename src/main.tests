@@ -45,7 +45,7 @@ test "a mistake is explained, and costs no turn" with scenarios {
 
     expect output.count(screen.help) == 2
     expect output.count("Turn 2 of 8") == 2 and not output.contains("Turn 3")
-    expect output.ends_with("The race is called off.\n")
+    expect output.ends_with("Goodbye.\n")
   })
 }
 
@@ -81,5 +81,24 @@ test "the computer teases, gives a hint, and beats a player who takes whatever i
     expect not output.contains("Blue, wh")
     expect output.count("Blue offers") == 4 and output.count("Red offers") == 4
     expect output.contains("\nBlue wins by ")
+  })
+}
+
+test "the return race has the same box, and the other side picks first" with scenarios {
+  with_tool(() => {
+    mirror_image = "a b1 b b2 c b3 d b4 g r1 h r2 e r3 f"
+    output = play(two_people, "{lopsided_game} n y {mirror_image} n")
+    expect output.contains("Blue offers A") and output.contains("Red offers A")
+    expect output.contains("The match is drawn!\n")
+    expect play(two_people, "{lopsided_game} n y {lopsided_game}")
+      .contains("Red takes the match!\n")
+    expect play(two_people, "{lopsided_game} n n").count("Turn 1 of 8") == 1
+  })
+}
+
+test "quit ends the program at any question" with scenarios {
+  with_tool(() => {
+    expect play(two_people, "{lopsided_game} quit y").ends_with("report? (Y/n)\nGoodbye.\n")
+    expect play(two_people, "{lopsided_game} n quit").ends_with("box? (Y/n)\nGoodbye.\n")
   })
 }

@@ -72,3 +72,10 @@ pub fn Race.standing_after(self, section: Section) -> Standing {
   if red.time == blue.time { return :level }
   :ahead(if red.time < blue.time { :red } else { :blue }, (red.time - blue.time).abs())
 }
+
+// A match is two races, and the greater lead takes it. Returns none if they cancel out.
+pub fn match_winner(first: Race, second: Race) -> Side? {
+  red = first.lead(:red)
+  blue = second.lead(:blue)
+  if red > blue { :red } else if blue > red { :blue } else { none }
+}

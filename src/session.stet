@@ -5,7 +5,7 @@ import ./command
 import ./commentary
 import ./computer
 import ./game { Game, Move }
-import ./race { Side }
+import ./race { Race, Side }
 import ./report
 import ./screen
 
@@ -23,10 +23,24 @@ pub table introduction(red: Builder, blue: Builder) -> Str {
   :computer | :computer => "The computer plays both sides."
 }
 
-// A player quit, or the input ended, before the ramps were complete.
-pub data Abandoned {}
+// A player quit, or the input ended.
+pub data Quit {}
 
-pub fn play_game(opening: Game, builders: Builders, edit input: io.Reader) {
+// With good play, whoever picks last nearly always wins. A return race makes the match fair.
+pub fn play_match(opening: Game, builders: Builders, edit input: io.Reader) {
+  first = play_game(opening, builders, edit input)
+  offer_report(first, edit input)
+
+  favored = opening.picker.other()
+  question = "{favored.title} had the last pick. Swap jobs for a return race with the same box?"
+  if not confirm(question, edit input) { return }
+
+  second = play_game(Game(opening.pieces, favored), builders, edit input)
+  Console.print(commentary.call_match(first, second))
+  offer_report(second, edit input)
+}
+
+fn play_game(opening: Game, builders: Builders, edit input: io.Reader) -> Race {
   var game = opening
   Console.print(screen.board(game))
   while not game.is_complete() {
@@ -42,6 +56,10 @@ pub fn play_game(opening: Game, builders: Builders, edit input: io.Reader) {
 
   final = game.race()
   Console.print(commentary.call_race(final))
+  final
+}
+
+fn offer_report(final: Race, edit input: io.Reader) {
   if confirm("Show the race report?", edit input) { Console.print("\n{report.report(final)}") }
 }
 
@@ -59,7 +77,7 @@ fn ask_for_move(game: Game, edit input: io.Reader) -> Move {
   claim if succeeds { game.refusal(result) is none }
 
   loop {
-    line = ask(screen.prompt(game), edit input) else fail Abandoned {}
+    line = ask(screen.prompt(game), edit input)
     match command.parse(line) {
       some(:play(move)) => {
         reason = game.refusal(move) else return move
@@ -68,7 +86,6 @@ fn ask_for_move(game: Game, edit input: io.Reader) -> Move {
       some(:hint) => Console.print(advice.hint(game))
       some(:board) => Console.print(screen.board(game))
       some(:help) => Console.print("\n{screen.help}\n")
-      some(:quit) => fail Abandoned {}
       none => Console.print(screen.not_understood)
     }
   }
@@ -76,14 +93,15 @@ fn ask_for_move(game: Game, edit input: io.Reader) -> Move {
 
 fn confirm(question: Str, edit input: io.Reader) -> Bool {
   loop {
-    line = ask("\n{question} (Y/n)", edit input) else return false
+    line = ask("\n{question} (Y/n)", edit input)
     if command.parse_yes_or_no(line) is some(answer) { return answer }
   }
 }
 
-// Returns none at the end of the input.
-fn ask(question: Str, edit input: io.Reader) -> Text? {
+fn ask(question: Str, edit input: io.Reader) -> Text {
   Console.print(question)
-  line = try input.read_line()
-  line.utf8_lossy()
+  bytes = input.read_line() else fail Quit {}
+  line = bytes.utf8_lossy()
+  if command.is_quit(line) { fail Quit {} }
+  line
 }

@@ -10,8 +10,9 @@ grep -q '^The deciding piece was' out
 { head -c 10000000 /dev/zero; printf '\n\377\376\n'; } | "$PROGRAM" --box 1 > out
 test "$(grep -c "^That isn't a piece" out)" = 2
 
-# The computer plays itself to the end, whatever the box's number.
+# The computer plays a whole match with itself, whatever the box's number.
 for box in 0 1 2 3 4 5 9223372036854775807 -9223372036854775808; do
-  echo y | "$PROGRAM" --red computer --box="$box" > out
+  printf 'y\ny\ny\n' | "$PROGRAM" --red computer --box="$box" > out
   grep -q 'deciding piece' out
+  grep -q '^Return race: ' out
 done
