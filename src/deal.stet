@@ -10,15 +10,18 @@ pub type PieceId = Int where 0 <= it < box_size
 pub type Deal = [Piece; box_size]
 
 const slope_heights: List<Height> = [10, 20, 30, 40, 50, 60, 70, 80, 100, 120]
+const hump_heights: List<Height> = [10, 15, 20, 25]
 
-// Only the tallest can stop a ball. With more of those, a third of good games ended in a stall.
-const hump_heights: List<Height> = [10, 15, 20, 25, 35]
+// Only this hump can stop a ball. A good last picker can usually force that, so it's kept rare.
+const tall_hump: Piece = :hump(35)
+const boxes_per_tall_hump = 6
 
 // Six slopes from the steepest down, two flats and two humps.
 pub fn deal(edit rng: random.Rng) -> Deal {
   var pieces: Deal = [:flat; box_size]
   for i, height in rng.sample(slope_heights, 6).sorted().reversed() { pieces[i] = :slope(height) }
   for i, height in rng.sample(hump_heights, 2).sorted() { pieces[8 + i] = :hump(height) }
+  if rng.below(boxes_per_tall_hump) == 0 { pieces[box_size - 1] = tall_hump }
   pieces
 }
 
@@ -29,4 +32,13 @@ test "a box has six different slopes, two flats and two different humps" (seed: 
   expect pieces.count(piece => piece is :hump(_)) == 2
   expect Set.of(pieces).size == 9
   expect pieces.count(piece => piece.rise() >= track.launch_drop) <= 1
+}
+
+test "about one box in six has the tall hump" {
+  var rng = random.new(1), tall = 0
+  for _ in 0..600 {
+    if deal(edit rng).has(tall_hump) { tall += 1 }
+  }
+
+  expect 70 <= tall <= 130
 }
