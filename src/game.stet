@@ -1,5 +1,4 @@
 // The rules of building. One builder picks a piece and the other places it, and then they swap.
-import arrays
 import ./deal { Deal, PieceId, box_size }
 import ./race { Race, Side, Slot }
 import ./track { Ramp, sections }
@@ -144,5 +143,10 @@ pub fn Game.race(self) -> Race {
 pub fn ramp_of(layout: Layout, pieces: Deal) -> Ramp {
   require not layout.has(none)
 
-  arrays.map(layout, id => pieces[id else panic("the layout has no free slot")])
+  var ramp: Ramp = [:flat; sections]
+  for section, id in layout {
+    ramp[section] = pieces[id else panic("the layout has no free slot")]
+  }
+
+  ramp
 }
