@@ -1,7 +1,7 @@
 // The rules of building. One builder picks a piece and the other places it, and then they swap.
 import ./deal { Deal, PieceId, box_size }
 import ./race { Race, Side, Slot }
-import ./track { Ramp, sections }
+import ./track { Ramp, Section, sections }
 
 // A ramp that's being built. A free slot holds none.
 pub type Layout = [PieceId?; sections]
@@ -135,6 +135,15 @@ pub fn Game.race(self) -> Race {
   // Every section of both ramps is filled, with the piece that was put there.
   claim every slot: Slot {
     @piece_at(slot) is some(id) and result.ramp(slot.side)[slot.section] == @pieces[id]
+  }
+
+  // Nobody races on the other builder's ramp.
+  claim every section: Section {
+    @red[section] is some(id) and result.red[section] == @pieces[id]
+  }
+
+  claim every section: Section {
+    @blue[section] is some(id) and result.blue[section] == @pieces[id]
   }
 
   Race { red: ramp_of(@red, @pieces), blue: ramp_of(@blue, @pieces) }

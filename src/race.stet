@@ -24,7 +24,13 @@ pub fn Race.ramp(self, side: Side) -> Ramp {
 
 pub fn Race.run(self, side: Side) -> Run { physics.roll(@ramp(side)) }
 
-pub fn Race.winner(self) -> Side? { winner(@run(:red).outcome, @run(:blue).outcome) }
+pub fn Race.winner(self) -> Side? {
+  // Each side is judged by the ball on its own ramp.
+  claim (result == :red) == beats(physics.roll(@red).outcome, physics.roll(@blue).outcome)
+  claim (result == :blue) == beats(physics.roll(@blue).outcome, physics.roll(@red).outcome)
+
+  winner(@run(:red).outcome, @run(:blue).outcome)
+}
 
 spec fn beats(ball: Outcome, rival: Outcome) -> Bool {
   ball is :finished(time) and not (rival is :finished(rival_time) and rival_time <= time)
