@@ -6,6 +6,9 @@
   computer offers the piece for which the better of the two is worth least.
 - Must both ramps end at the same height? The spec doesn't say so, and they needn't. Every section
   is equally wide, so both balls race to the same finish line.
+- Should a single race be fair? Under the spec's rules it isn't: when the computer plays itself, the
+  last picker wins nearly every time, and a smaller box doesn't change that. So the player gets that
+  job by default, and is then offered a return race with the jobs swapped.
 
 ## Rules that must always hold
 1. No piece is used twice, and a piece stays where it was put.
@@ -14,3 +17,21 @@
 4. A ball never climbs above its starting height.
 5. The ball that gets there first wins, with the times that gravity gives it.
 6. The computer judges ramps by the same timing calculation as the final race.
+
+## Other rules
+- A box holds six different slopes, two flats and two different humps, so two pieces are left over.
+- Each ramp has a fixed launch, 50 cm wide and 30 cm deep, and then four sections, each 1 m wide.
+- The ball is solid, rolls without slipping, loses no energy and never leaves the track.
+- A hump whose crest is level with the start, or higher, stalls the ball. Only the 35 cm hump can do
+  that, and about one box in six has it.
+- Times are compared to the microsecond. A dead heat is a draw, and so are two stalls.
+- The last piece goes into the last slot without a question.
+- When the computer offers a piece, it names the best slot on each ramp, but not which is better.
+- A hint counts all completions as equally likely. In the last four turns its advice comes from the
+  exact search, and so may go against its own figures.
+- The deciding piece is the hump that stalled the loser, if one did. Otherwise it's in the section
+  where swapping the two ramps' pieces would cost the winner most. Of those two, it's the one whose
+  replacement by a 40 cm slope would cost the winner more.
+- In a match, a win by a stall is wider than any win on time, and equal wins draw it.
+- An empty answer to a yes-or-no question is a yes. `quit` or the end of the input ends the program
+  at any question, with exit code 0. A wrong option or unreadable input exits with 2.
