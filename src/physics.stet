@@ -2,6 +2,7 @@
 // no energy, so its speed depends only on its depth below the start.
 //
 // It's all in whole micrometers and microseconds, so that a dead heat is exact on any machine.
+import ./gravity
 import ./track { Piece, Ramp, Section, launch_drop, launch_width, section_width, sections }
 
 pub const million = 1_000_000
@@ -31,12 +32,23 @@ pub type Run { pub readonly splits: List<Split>, pub readonly outcome: Outcome }
 pub fn Split.speed(self) -> Int { speed_at(@depth) }
 
 // For a rolling ball, v² = 10/7 g h. With g = 9.8 m/s², that's 14 h.
-fn speed_at(depth: Int) -> Int { nearest_root(14 * million * depth * micrometers_per_cm) }
+fn speed_at(depth: Int) -> Int {
+  claim result == gravity.speed(depth)
 
-fn nearest_root(square: Int) -> Int { ((4 * square).isqrt() + 1) / 2 }
+  nearest_root(14 * million * depth * micrometers_per_cm)
+}
+
+fn nearest_root(square: Int) -> Int {
+  claim result == gravity.root(square)
+
+  ((4 * square).isqrt() + 1) / 2
+}
 
 // The acceleration on a straight stretch is constant, so the mean speed is that of its two ends.
 fn Split.after_straight(self, width: Int, descent: Int) -> Split {
+  claim result.depth == @depth + descent
+  claim result.time == @time + gravity.straight_time(width, @depth, @depth + descent)
+
   depth = @depth + descent
   length = nearest_root((width * width + descent * descent) * micrometers_per_cm.pow(2))
   speed_sum = speed_at(@depth) + speed_at(depth)
@@ -47,6 +59,10 @@ fn Split.after_straight(self, width: Int, descent: Int) -> Split {
 // Returns none if the ball can't get over the piece. It would come to rest on a crest that's level
 // with the start, so that stops it too.
 fn Split.after_piece(self, piece: Piece) -> Split? {
+  claim if @depth > 0 { (result is none) == (piece.rise() >= @depth) }
+  claim if result is some(exit) { exit.depth == @depth + piece.descent() }
+  claim if result is some(exit) { exit.time == @time + gravity.piece_time(piece, @depth) }
+
   match piece {
     :slope(_) | :flat => @after_straight(section_width, piece.descent())
     :hump(height) if height >= @depth => none
@@ -57,12 +73,22 @@ fn Split.after_piece(self, piece: Piece) -> Split? {
   }
 }
 
-// Whether all of a section lies below the start, going by the ramp's shape alone.
+// How far below the start the track is after this many sections, going by the ramp's shape alone.
+spec fn track_depth(ramp: Ramp, passed: Int) -> Int {
+  require 0 <= passed <= sections
+
+  launch_drop + ramp[..passed].sum(piece => piece.descent())
+}
+
+// Whether all of a section lies below the start.
 spec fn is_below_start(ramp: Ramp, section: Section) -> Bool {
-  ramp[section].rise() < launch_drop + ramp[..section].sum(piece => piece.descent())
+  ramp[section].rise() < track_depth(ramp, section)
 }
 
 pub fn roll(ramp: Ramp) -> Run {
+  claim never panics
+  claim terminates
+
   // The ball gets through every section, or just those before the one where it stalls.
   claim match result.outcome {
     :finished(_) => result.splits.size == sections + 1
@@ -77,9 +103,38 @@ pub fn roll(ramp: Ramp) -> Run {
   claim if result.outcome is :stalled(section) { not is_below_start(ramp, section) }
   claim every split in result.splits { split.depth > 0 }
 
+  // The ball is always as deep as the track is.
+  claim every passed, split in result.splits { split.depth == track_depth(ramp, passed) }
+
+  // The launch and each section take the time that gravity gives, and the finish is the last split.
+  claim result.splits[0].time == gravity.straight_time(launch_width, 0, launch_drop)
+  claim every section in 0..result.splits.size - 1 {
+    result.splits[section + 1].time - result.splits[section].time
+      == gravity.piece_time(ramp[section], result.splits[section].depth)
+  }
+
+  claim if result.outcome is :finished(time) { time == result.splits[sections].time }
+
+  // No piece is free, or turns the clock back.
+  claim every section in 0..result.splits.size - 1 {
+    result.splits[section].time < result.splits[section + 1].time
+  } by {
+    gravity.every_piece_takes_time(ramp[section], result.splits[section].depth)
+  }
+
   var ball = start.after_straight(launch_width, launch_drop)
   var splits: List<Split> = [ball]
   for section, piece in ramp {
+    invariant splits.size == section + 1 and ball == splits[section]
+    invariant launch_drop <= ball.depth <= launch_drop + section * track.max_height
+    invariant every passed, split in splits { split.depth == track_depth(ramp, passed) }
+    invariant every split in splits { split.depth <= ball.depth }
+    invariant every done in 0..section { is_below_start(ramp, done) }
+    invariant every done in 0..section {
+      splits[done + 1].time - splits[done].time
+        == gravity.piece_time(ramp[done], splits[done].depth)
+    }
+
     ball = ball.after_piece(piece) else return Run { splits, outcome: :stalled(section) }
     splits.push(ball)
   }

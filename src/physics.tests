@@ -68,3 +68,39 @@ test "a ball that barely clears a tall hump is timed as exactly" {
   expect_model_times([:slope(111), :flat, :hump(140), :flat])
   expect_model_times([:slope(121), :hump(150), :flat, :flat])
 }
+
+// By Newton's laws and not by energy: along a straight stretch, a rolling ball accelerates at
+// 5/7 g sin θ. All lengths here are in meters.
+data Motion { seconds: F64 = 0.0, meters: F64 = 0.0, speed: F64 }
+
+fn Motion.along(self, width: F64, fall: F64) -> Motion {
+  length = (width * width + fall * fall).sqrt()
+  acceleration = 5.0 / 7.0 * 9.8 * fall / length
+  speed = (@speed * @speed + 2.0 * acceleration * length).sqrt()
+  seconds = if fall == 0.0 { length / @speed } else { (speed - @speed) / acceleration }
+  Motion { seconds: @seconds + seconds, meters: @meters + length, speed }
+}
+
+fn Motion.over(self, piece: Piece) -> Motion {
+  match piece {
+    :slope(height) => @along(1.0, F64(height) / 100.0)
+    :flat => @along(1.0, 0.0)
+    :hump(height) => @along(0.5, -F64(height) / 100.0).along(0.5, F64(height) / 100.0)
+  }
+}
+
+fn expect_motion(entry: Split, exit: Split, motion: Motion) {
+  expect (F64(exit.time - entry.time) / 1e6 - motion.seconds).abs() < 2e-6
+  expect (F64(exit.distance - entry.distance) / 1e6 - motion.meters).abs() < 1e-6
+  expect (F64(exit.speed()) / 1e6 - motion.speed).abs() < 1e-6
+}
+
+test "the times, distances and speeds follow Newton's laws, from the launch on" (ramp: Ramp) {
+  splits = roll(ramp).splits
+  var motion = Motion { speed: 0.0 }.along(0.5, 0.3)
+  expect_motion(Split { depth: 0, distance: 0, time: 0 }, splits[0], motion)
+  for section in 0..splits.size - 1 {
+    motion = Motion { speed: motion.speed }.over(ramp[section])
+    expect_motion(splits[section], splits[section + 1], motion)
+  }
+}
