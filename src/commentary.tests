@@ -38,3 +38,20 @@ test "both kinds of draw" {
   expect call_race(Race { red: blocked, blue: blocked })
     .ends_with("Blue stalls on a hump.\nNeither ball finishes, so it's a draw!")
 }
+
+test "a match gives each race's verdict on its own line, and then the wider winner" {
+  on_time = Race { red: steep, blue: straight }
+  by_stall = Race { red: blocked, blue: straight }
+  expect call_match(on_time, by_stall) == """
+
+    === The match ===
+    First race:  Red wins by 0.116 s, in 1.649 s.
+    Return race: Blue finishes alone, and wins in 1.765 s.
+    Blue takes the match!
+    """
+}
+
+test "Red is called alone once Blue has stalled" {
+  expect call_race(Race { red: straight, blue: blocked }).lines()[2..4]
+    == ["  2. Red swoops down and Blue stalls on a hump.", "  3. Red swoops down."]
+}

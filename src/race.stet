@@ -55,17 +55,32 @@ pub data Lead { finishes: Int, time: Int }
 
 pub Lead is Ordered
 
+const no_lead = Lead { finishes: 0, time: 0 }
+
 // A ball that doesn't finish has no time.
 pub fn lead(own_time: Int?, rival_time: Int?) -> Lead {
   match (own_time, rival_time) {
     (some(own), some(rival)) => Lead { finishes: 0, time: rival - own }
     (some(_), none) => Lead { finishes: 1, time: 0 }
     (none, some(_)) => Lead { finishes: -1, time: 0 }
-    (none, none) => Lead { finishes: 0, time: 0 }
+    (none, none) => no_lead
   }
 }
 
 pub fn Race.lead(self, side: Side) -> Lead {
+  claim never panics
+  claim terminates
+
+  // A side leads exactly when it wins, and trails exactly when it loses.
+  claim (result > no_lead) == (@winner() == side)
+  claim (result < no_lead) == (@winner() == side.other())
+
+  // The lead is the gap between the two times, unless a ball stalls.
+  claim match (@run(side).outcome, @run(side.other()).outcome) {
+    (:finished(own), :finished(rival)) => result.finishes == 0 and result.time == rival - own
+    else => result.time == 0 and -1 <= result.finishes <= 1
+  }
+
   lead(@run(side).outcome.time(), @run(side.other()).outcome.time())
 }
 
@@ -79,8 +94,18 @@ pub fn Race.standing_after(self, section: Section) -> Standing {
   :ahead(if red.time < blue.time { :red } else { :blue }, (red.time - blue.time).abs())
 }
 
+// Whether the side wins one race, and its rival doesn't win the other as widely.
+spec fn outdoes(side: Side, own: Race, other: Race) -> Bool {
+  own.winner() == side
+    and (other.winner() != side.other() or own.lead(side) > other.lead(side.other()))
+}
+
 // A match is two races, and the greater lead takes it. Returns none if they cancel out.
 pub fn match_winner(first: Race, second: Race) -> Side? {
+  claim every side: Side {
+    (result == side) == (outdoes(side, first, second) or outdoes(side, second, first))
+  }
+
   red = first.lead(:red)
   blue = second.lead(:blue)
   if red > blue { :red } else if blue > red { :blue } else { none }
