@@ -27,6 +27,9 @@ pub type Game {
   }
 
 pub fn Game.new(pieces: Deal, first_picker: Side) -> Game {
+  claim result.pieces == pieces and result.picker == first_picker and result.offered is none
+  claim every slot: Slot { result.piece_at(slot) is none }
+
   empty: Layout = [none; sections]
   Game { pieces, red: empty, blue: empty, picker: first_picker, offered: none }
 }
@@ -41,6 +44,14 @@ pub fn Game.is_used(self, id: PieceId) -> Bool { @red.has(id) or @blue.has(id) }
 
 pub fn Game.is_complete(self) -> Bool { not @red.has(none) and not @blue.has(none) }
 
+// Each turn fills one slot.
+pub spec fn Game.turns_left(self) -> Int { @red.count_of(none) + @blue.count_of(none) }
+
+// A turn is two moves: an offer, and then a placing.
+pub spec fn Game.moves_left(self) -> Int {
+  2 * @turns_left() - if @offered is none { 0 } else { 1 }
+}
+
 // The builder who has to decide next.
 pub fn Game.mover(self) -> Side {
   if @offered is none { @picker } else { @picker.other() }
@@ -48,8 +59,16 @@ pub fn Game.mover(self) -> Side {
 
 // The pieces that aren't on a ramp, including the one on offer.
 pub fn Game.unused_pieces(self) -> List<PieceId> {
+  claim every id: PieceId {
+    result.count_of(id) == if @is_used(id) { 0 } else { 1 }
+  }
+
   var unused = List<PieceId>()
   for id in 0..box_size {
+    invariant every other: PieceId {
+      unused.count_of(other) == if other < id and not @is_used(other) { 1 } else { 0 }
+    }
+
     if not @is_used(id) { unused.push(id) }
   }
 
@@ -57,6 +76,9 @@ pub fn Game.unused_pieces(self) -> List<PieceId> {
 }
 
 pub fn Game.free_slots(self) -> List<Slot> {
+  claim every slot: Slot { result.has(slot) == (@piece_at(slot) is none) }
+  claim result.size == @turns_left()
+
   var free = List<Slot>()
   for side in Side.all {
     for section, id in @layout(side) {
@@ -69,6 +91,10 @@ pub fn Game.free_slots(self) -> List<Slot> {
 
 // What the mover may do, until the ramps are complete.
 pub fn Game.moves(self) -> List<Move> {
+  claim if not @is_complete() {
+    every move: Move { result.has(move) == (@refusal(move) is none) }
+  }
+
   if @offered is none { return @unused_pieces().map(id => Move.offer(id)) }
   @free_slots().map(slot => Move.place(slot))
 }
@@ -87,7 +113,11 @@ pub fn Game.refusal(self, move: Move) -> Refusal? {
 pub fn Game.after(self, move: Move) -> Game {
   require @refusal(move) is none
 
+  claim never panics
   claim result.pieces == @pieces
+
+  // Every move brings the race nearer.
+  claim 0 <= result.moves_left() == @moves_left() - 1
 
   // An offer changes neither ramp, and it's the other builder who places it.
   claim if move is :offer(id) {
@@ -151,6 +181,10 @@ pub fn Game.race(self) -> Race {
 
 pub fn ramp_of(layout: Layout, pieces: Deal) -> Ramp {
   require not layout.has(none)
+
+  claim every section: Section {
+    layout[section] is some(id) and result[section] == pieces[id]
+  }
 
   var ramp: Ramp = [:flat; sections]
   for section, id in layout {
