@@ -56,6 +56,8 @@ fn most_awkward_piece(game: Game) -> PieceId {
 pub fn best_move(game: Game) -> Move {
   require not game.is_complete()
 
+  claim if game.turns_left() <= 4 { endgame.is_perfect(game, result) }
+
   if is_endgame(game) {
     endgame.best_move(game)
   } else if game.offered is none {

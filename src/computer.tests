@@ -69,3 +69,43 @@ test "the computer doesn't leave its top slot for the last picker to block" {
   game = samples.built([none, 0, 1, none], [3, 4, 5, none], picker: :blue).after(:offer(6))
   expect best_move(game) == :place(Slot { side: :red, section: 0 })
 }
+
+// Red's margin in microseconds. A win by a stall counts as a minute, which is longer than any race.
+fn margin(final: race.Race) -> Int {
+  match (final.run(:red).outcome, final.run(:blue).outcome) {
+    (:finished(red), :finished(blue)) => blue - red
+    (:finished(_), :stalled(_)) => 60_000_000
+    (:stalled(_), :finished(_)) => -60_000_000
+    (:stalled(_), :stalled(_)) => 0
+  }
+}
+
+fn best_margin(game: Game) -> Int {
+  if game.is_complete() { return margin(game.race()) }
+  margins = game.moves().map(move => best_margin(game.after(move))).sorted()
+  margins[if game.mover() is :red { margins.size - 1 } else { 0 }]
+}
+
+test "in the last four turns, the computer wins as widely, or loses as narrowly, as it can" {
+  for seed in 0..8 {
+    var game = samples.played(seed, 4)
+    best = best_margin(game)
+    while not game.is_complete() {
+      game = game.after(best_move(game))
+      expect best_margin(game) == best
+    }
+  }
+}
+
+test "in the last four turns, each of the pair of choices is the best slot on its ramp" {
+  for seed in 0..25 {
+    start = samples.played(seed, 4)
+    game = start.after(start.moves()[seed % 6])
+    sign = if game.mover() is :red { 1 } else { -1 }
+    for choice in choices(game) {
+      slots = game.free_slots().filter(slot => slot.side == choice.slot.side)
+      margins = slots.map(slot => sign * best_margin(game.after(:place(slot))))
+      expect margins.max() == sign * best_margin(game.after(:place(choice.slot)))
+    }
+  }
+}

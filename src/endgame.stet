@@ -3,19 +3,85 @@
 import ./game { Game, Move }
 import ./race { Lead, Side }
 
+// Whether the side has a way to finish with at least this lead, whatever its rival does.
+pub spec fn can_force(game: Game, side: Side, lead: Lead) -> Bool {
+  decreases game.moves_left()
+
+  if game.is_complete() {
+    game.race().lead(side) >= lead
+  } else if game.mover() == side {
+    any move: Move {
+      game.refusal(move) is none and can_force(game.after(move), side, lead)
+    }
+  } else {
+    every move: Move {
+      if game.refusal(move) is none { can_force(game.after(move), side, lead) }
+    }
+  }
+}
+
+// Whether the side can force this lead, and no greater one.
+spec fn is_most(game: Game, side: Side, most: Lead) -> Bool {
+  every lead: Lead { can_force(game, side, lead) == (lead <= most) }
+}
+
+// Whether the move gives up nothing: every lead that the mover could force, it still can.
+pub spec fn is_perfect(game: Game, move: Move) -> Bool {
+  game.refusal(move) is none and every lead: Lead {
+    if can_force(game, game.mover(), lead) { can_force(game.after(move), game.mover(), lead) }
+  }
+}
+
 // The mover's lead at the finish, if both builders play their best after this move.
 pub fn lead_after(game: Game, move: Move) -> Lead { final_lead(game.after(move), game.mover()) }
 
 pub fn best_move(game: Game) -> Move {
   require not game.is_complete()
 
+  claim is_perfect(game, result)
+
   game.moves().max_by(move => lead_after(game, move)) else panic("an unfinished game has a move")
 }
 
 fn final_lead(game: Game, side: Side) -> Lead {
+  claim is_most(game, side, result)
+
   if game.is_complete() { return game.race().lead(side) }
 
-  leads = game.moves().map(move => final_lead(game.after(move), side))
+  moves = game.moves()
+  leads = moves.map(move => final_lead(game.after(move), side))
+  prove every i, move in moves {
+    game.refusal(move) is none and is_most(game.after(move), side, leads[i])
+  }
+
   best = if game.mover() == side { leads.max() } else { leads.min() }
-  best else panic("an unfinished game has a move")
+  lead = best else panic("an unfinished game has a move")
+  proof best_of_all_moves(game, side, moves, leads, lead)
+  lead
+}
+
+proof fn best_of_all_moves(game: Game, side: Side, moves: [Move], leads: [Lead], best: Lead) {
+  require not game.is_complete(), leads.size == moves.size, leads.has(best)
+  require every move: Move { moves.has(move) == (game.refusal(move) is none) }
+  require every i, move in moves {
+    game.refusal(move) is none and is_most(game.after(move), side, leads[i])
+  }
+
+  require every lead in leads {
+    if game.mover() == side { lead <= best } else { lead >= best }
+  }
+
+  claim is_most(game, side, best)
+
+  chosen = moves[leads.find(best) else 0]
+  prove game.refusal(chosen) is none and is_most(game.after(chosen), side, best)
+  prove every lead: Lead { can_force(game, side, lead) == (lead <= best) } by {
+    prove can_force(game.after(chosen), side, lead) == (lead <= best)
+    prove every move: Move {
+      if game.refusal(move) is none {
+        moves.find(move) is some(i)
+          and can_force(game.after(move), side, lead) == (lead <= leads[i])
+      }
+    }
+  }
 }
