@@ -1,8 +1,12 @@
 // How the race looks from half-built ramps, over every way to complete them from the box.
+part proofs/forecast
+
 import ./deal { PieceId }
 import ./game { Game, Layout, ramp_of }
 import ./physics { Outcome }
+import ./possible
 import ./race { Side }
+import ./track { Section }
 
 pub data Prospects {
   wins: Int,
@@ -49,6 +53,8 @@ fn summarize(ramps: [Completion], wins: Int) -> Prospects {
 }
 
 fn completions(game: Game, side: Side) -> List<Completion> {
+  claim result == timed(game, possible.layouts(game, side))
+
   var found = List<Completion>()
   add_completions(edit found, game, game.layout(side), game.unused_pieces(), 0)
   found
@@ -61,15 +67,23 @@ fn add_completions(
   box: [PieceId],
   taken: Int,
 ) {
+  proved require taken == mask(game, layout), every id in box { not game.is_used(id) }
+  claim found == old found + timed(game, possible.fillings(layout, box, box.size))
+
   section = layout.find(none) else {
     found.push(Completion { taken, outcome: physics.roll(ramp_of(layout, game.pieces)).outcome })
     return
   }
 
   var filled = layout
-  for id in box {
+  for tried, id in box {
+    invariant found == old found + timed(game, possible.fillings(layout, box, tried))
+    invariant every other in 0..layout.size { other == section or filled[other] == layout[other] }
+
+    proof taking_a_piece(game, layout, section, id)
     if (taken & (1 << id)) != 0 { continue }
     filled[section] = id
+    prove filled == possible.with_piece(layout, section, id)
     add_completions(edit found, game, filled, box, taken | (1 << id))
   }
 }
