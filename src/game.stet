@@ -159,6 +159,21 @@ pub proof fn every_fair_move_is_allowed(game: Game, id: PieceId, slot: Slot) {
   }
 }
 
+// No piece is on both ramps.
+pub proof fn ramps_share_no_piece(game: Game, id: PieceId) {
+  claim not (game.red.has(id) and game.blue.has(id))
+
+  if game.red.find(id) is some(on_red) and game.blue.find(id) is some(on_blue) {
+    red = Slot { side: :red, section: on_red }
+    blue = Slot { side: :blue, section: on_blue }
+    slots_differ(game, red, blue)
+  }
+}
+
+pub proof fn slots_differ(game: Game, a: Slot, b: Slot) {
+  claim a == b or game.piece_at(a) is none or game.piece_at(a) != game.piece_at(b)
+}
+
 pub fn Game.race(self) -> Race {
   require @is_complete()
 

@@ -51,3 +51,60 @@ proof fn in_any_order(a: Int, b: Int, c: Int, d: Int, new: Int) {
   claim if c == 0 { (a | b | new | d) == (a | b | c | d | new) }
   claim if d == 0 { (a | b | c | new) == (a | b | c | d | new) }
 }
+
+// Two completions share a bit exactly when their layouts share a piece, and their outcomes give the
+// winner of the race between those layouts.
+proof fn pairing(
+  game: Game,
+  red_layout: Layout,
+  blue_layout: Layout,
+  red: Completion,
+  blue: Completion,
+) {
+  require possible.layouts(game, :red).has(red_layout), red == completion(game, red_layout)
+  require possible.layouts(game, :blue).has(blue_layout), blue == completion(game, blue_layout)
+  claim ((red.taken & blue.taken) == 0) == possible.are_apart(red_layout, blue_layout)
+  claim every side: Side {
+    possible.is_won(game, side, red_layout, blue_layout)
+      == (possible.are_apart(red_layout, blue_layout)
+        and race.winner(red.outcome, blue.outcome) == side)
+  }
+
+  possible.layouts_are_exact(game, :red, red_layout)
+  possible.layouts_are_exact(game, :blue, blue_layout)
+  prove every id in 0..10 {
+    ((red.taken & (1 << id)) != 0 and (blue.taken & (1 << id)) != 0)
+      == (red_layout.has(id) and blue_layout.has(id))
+  } by {
+    bit_of_mask(game, red_layout, id)
+    bit_of_mask(game, blue_layout, id)
+    placed_piece_is_not_shared(game, red_layout, blue_layout, id)
+  }
+
+  shared_bits(red.taken, blue.taken)
+}
+
+proof fn bit_of_mask(game: Game, layout: Layout, id: PieceId) {
+  claim ((mask(game, layout) & (1 << id)) != 0) == (layout.has(id) and not game.is_used(id))
+
+  prove every held in layout {
+    ((bit(game, held) & (1 << id)) != 0) == (held == id and not game.is_used(id))
+  }
+}
+
+proof fn placed_piece_is_not_shared(game: Game, red: Layout, blue: Layout, id: PieceId) {
+  require possible.completes(red, game.red, game.unused_pieces())
+  require possible.completes(blue, game.blue, game.unused_pieces())
+  claim if game.is_used(id) { not (red.has(id) and blue.has(id)) }
+
+  if game.is_used(id) and red.find(id) is some(r) and blue.find(id) is some(b) {
+    prove not game.unused_pieces().has(id)
+    prove game.red[r] == id and game.blue[b] == id
+    ramps_share_no_piece(game, id)
+  }
+}
+
+proof fn shared_bits(a: Int, b: Int) {
+  require 0 <= a < 1024, 0 <= b < 1024
+  claim ((a & b) == 0) == every id in 0..10 { (a & (1 << id)) == 0 or (b & (1 << id)) == 0 } by bits
+}
