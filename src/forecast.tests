@@ -42,3 +42,50 @@ test "a ramp that begins with a tall hump has no time and no wins" {
   expect doomed.red == Prospects { wins: 0, mean_time: none, may_stall: true }
   expect doomed.blue.wins == doomed.races
 }
+
+// There are too many races to list this early, so they're added up as they're run.
+data Totals {
+  races: Int = 0,
+  wins: [Int; 2] = [0; 2],
+  finishes: [Int; 2] = [0; 2],
+  time: [Int; 2] = [0; 2],
+}
+
+fn Totals.run_every_race(edit self, game: Game) {
+  if game.free_slots().first() is some(slot) {
+    for id in game.unused_pieces() { @run_every_race(game.after(:offer(id)).after(:place(slot))) }
+    return
+  }
+
+  final = game.race()
+  @races += 1
+  if final.winner() is some(side) { @wins[Int(side)] += 1 }
+  for side in Side.all {
+    time = final.run(side).outcome.time() else continue
+    @finishes[Int(side)] += 1
+    @time[Int(side)] += time
+  }
+}
+
+fn Totals.prospects(self, side: Side) -> Prospects {
+  finishes = @finishes[Int(side)]
+  Prospects {
+    wins: @wins[Int(side)],
+    mean_time: @time[Int(side)].checked_div(finishes),
+    may_stall: finishes < @races,
+  }
+}
+
+test "forecasts before the third turn are also what the real races give" {
+  set_time_limit(120s)
+  game = each(
+    samples.built([none; 4], [none; 4]),
+    samples.built([none, 9, none, none], [none; 4]),
+    samples.built([none, none, 0, none], [6, none, none, none]),
+    samples.built([none; 4], [none, 8, none, 2]),
+  )
+  var totals = Totals {}
+  totals.run_every_race(game)
+  expect forecast(game)
+    == Forecast { races: totals.races, red: totals.prospects(:red), blue: totals.prospects(:blue) }
+}
