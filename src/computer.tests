@@ -70,12 +70,15 @@ test "the computer doesn't leave its top slot for the last picker to block" {
   expect best_move(game) == :place(Slot { side: :red, section: 0 })
 }
 
-// Red's margin in microseconds. A win by a stall counts as a minute, which is longer than any race.
+// The models count a win by a stall as a minute, which is longer than any race.
+const stall_margin = 60_000_000
+
+// Red's margin, in microseconds.
 fn margin(final: race.Race) -> Int {
   match (final.run(:red).outcome, final.run(:blue).outcome) {
     (:finished(red), :finished(blue)) => blue - red
-    (:finished(_), :stalled(_)) => 60_000_000
-    (:stalled(_), :finished(_)) => -60_000_000
+    (:finished(_), :stalled(_)) => stall_margin
+    (:stalled(_), :finished(_)) => -stall_margin
     (:stalled(_), :stalled(_)) => 0
   }
 }
@@ -107,5 +110,71 @@ test "in the last four turns, each of the pair of choices is the best slot on it
       margins = slots.map(slot => sign * best_margin(game.after(:place(slot))))
       expect margins.max() == sign * best_margin(game.after(:place(choice.slot)))
     }
+  }
+}
+
+fn outlook(red: (Int, Int?), blue: (Int, Int?)) -> Forecast {
+  Forecast {
+    races: 10,
+    red: forecast.Prospects { wins: red.0, mean_time: red.1, may_stall: true },
+    blue: forecast.Prospects { wins: blue.0, mean_time: blue.1, may_stall: true },
+  }
+}
+
+test "wins less losses count first, and a tie goes to the wider lead in mean time" {
+  worst_for_red_first = [
+    outlook((0, none), (5, 900)),
+    outlook((0, 990), (5, 100)),
+    outlook((4, 100), (5, 900)),
+    outlook((5, 600), (5, 500)),
+    outlook((4, 500), (4, 500)),
+    outlook((3, 500), (3, 600)),
+    outlook((3, 900), (2, 100)),
+  ]
+  for i in 1..worst_for_red_first.size {
+    (worse, better) = (worst_for_red_first[i - 1], worst_for_red_first[i])
+    expect worth(worse, :red) < worth(better, :red)
+    expect worth(worse, :blue) > worth(better, :blue)
+  }
+}
+
+test "when every slot wins every race, the computer takes the quickest" {
+  game = samples.built([0, 1, none, none], [8, none, none, none], picker: :blue).after(:offer(2))
+  for move in game.moves() { expect forecast.forecast(game.after(move)).blue.wins == 0 }
+  expect choices(game).map(choice => choice.slot.section) == [2, 3]
+}
+
+// Ranks a slot for the placer, without the computer's own `worth` or `race.lead`.
+fn model_score(game: Game, move: Move) -> (Int, Int) {
+  after = forecast.forecast(game.after(move))
+  (own, rival) = if game.picker is :blue {
+    (after.red, after.blue)
+  } else {
+    (after.blue, after.red)
+  }
+
+  gap = match (own.mean_time, rival.mean_time) {
+    (some(own_time), some(rival_time)) => rival_time - own_time
+    (some(_), none) => stall_margin
+    (none, some(_)) => -stall_margin
+    (none, none) => 0
+  }
+
+  (own.wins - rival.wins, gap)
+}
+
+fn best_score(game: Game) -> (Int, Int) {
+  game.moves().map(move => model_score(game, move)).max() else panic("a slot is free")
+}
+
+test "before the last four turns, it takes the best slot, and offers the piece whose best is worst" {
+  for seed in 0..12 {
+    game = samples.played(seed, 2 + seed % 2)
+    offers = game.moves().map(offer => game.after(offer))
+    for offered in offers {
+      expect model_score(offered, best_move(offered)) == best_score(offered)
+    }
+
+    expect offers.map(best_score).min() == best_score(game.after(best_move(game)))
   }
 }

@@ -28,6 +28,15 @@ pub data Quit {}
 
 // With good play, whoever picks last nearly always wins. A return race makes the match fair.
 pub fn play_match(opening: Game, builders: Builders, edit input: io.Reader) {
+  // A report is always on the race that has just been run, and a match on the two in their order.
+  claim before report.report(shown) { last play_game returned final and final == shown }
+  claim before commentary.call_match(earlier, later) {
+    play_game.calls.size == 2
+      and play_game(opening) returned earlier
+      and last play_game returned final
+      and final == later
+  }
+
   first = play_game(opening, builders, edit input)
   offer_report(first, edit input)
 
@@ -65,6 +74,9 @@ fn offer_report(final: Race, edit input: io.Reader) {
 
 // Nobody is asked where the last piece goes, since there's only one slot left.
 fn next_move(game: Game, builders: Builders, edit input: io.Reader) -> Move {
+  proved require not game.is_complete()
+  claim if succeeds { game.refusal(result) is none }
+
   if game.moves() is [only] { return only }
   if builders.is_human(game.mover()) {
     ask_for_move(game, edit input)
