@@ -1,3 +1,4 @@
+import ./samples
 import ./track { Ramp }
 
 const steep: Ramp = [:slope(120), :slope(30), :slope(10), :flat]
@@ -58,4 +59,72 @@ test "the report on a steep ramp against a straight one" {
     The deciding piece was the 120 cm slope in R1.
     Swap it with the 40 cm slope in B1, and Blue wins by 0.163 s.
     """
+}
+
+test "Blue's win is explained as Red's would be" {
+  expect findings(Race { red: straight, blue: steep }) == [
+    "Blue took the lead for good in section 2.",
+    "Blue's track was 0.30 m longer, but speed made up for it.",
+    "The deciding piece was the 120 cm slope in B1.",
+    "Swap it with the 40 cm slope in R1, and Red wins by 0.163 s.",
+  ]
+}
+
+test "a stalled ball's drop is the depth at its hump" {
+  late_hump: Ramp = [:slope(10), :slope(5), :hump(50), :slope(20)]
+  expect findings(Race { red: late_hump, blue: straight }) == [
+    "The deciding piece was the 50 cm hump in R3.",
+    "The ball had dropped only 45 cm, so it climbed that far and rolled back.",
+  ]
+}
+
+test "the winner's track is only called longer if it's so by a centimeter" {
+  // A 14 cm slope is 0.98 cm longer than a flat, and a 15 cm one 1.12 cm.
+  height = each(14, 15)
+  final = Race { red: [:slope(height), :flat, :flat, :flat], blue: [:flat; sections] }
+  expect report(final).contains("longer") == (height == 15)
+  expect not report(Race { red: straight, blue: [:flat, :flat, :flat, :slope(150)] })
+    .contains("longer")
+}
+
+// Races between random builders in which both balls finish, each with its winner.
+fn races_won_on_time() -> List<(Race, Side)> {
+  List.filled_by(200, seed => samples.played(seed, 8).race()).filter_map(final => {
+    if final.lead(:red).finishes != 0 { return none }
+    (final, try final.winner())
+  })
+}
+
+test "the lead is taken for good just after the last split at which the winner wasn't ahead" {
+  for (final, winner) in races_won_on_time() {
+    own = final.run(winner).splits
+    rival = final.run(winner.other()).splits
+    taken = lead_taken(final, winner)
+    expect own[taken].time >= rival[taken].time
+    for split in taken + 1..=sections { expect own[split].time < rival[split].time }
+  }
+}
+
+// The winner's lead if these two pieces had been in that section.
+fn lead_with(final: Race, winner: Side, section: Section, red: Piece, blue: Piece) -> race.Lead {
+  var rerun = final
+  rerun.red[section] = red
+  rerun.blue[section] = blue
+  rerun.lead(winner)
+}
+
+test "the deciding piece is in the costliest section to swap, and is the costlier to replace" {
+  for (final, winner) in races_won_on_time() {
+    Slot { side, section } = deciding_slot(final, winner)
+    (red, blue) = (final.red[section], final.blue[section])
+    expect red != blue
+    for other in 0..sections {
+      expect lead_with(final, winner, section, blue, red)
+        <= lead_with(final, winner, other, final.blue[other], final.red[other])
+    }
+
+    without_red = lead_with(final, winner, section, :slope(40), blue)
+    without_blue = lead_with(final, winner, section, red, :slope(40))
+    expect if side is :red { without_red <= without_blue } else { without_blue <= without_red }
+  }
 }
