@@ -15,3 +15,16 @@ test "anything else isn't understood" {
   expect parse(each("", "k", "1", "r0", "r5", "r11", "a1", "é", "ré")) is none
   expect parse_yes_or_no("maybe") is none
 }
+
+test "an empty answer is a yes" {
+  expect parse_yes_or_no(each("", " \t", "y", "Y", " Yes ")) == true
+}
+
+test "only a plain no is a no" { expect parse_yes_or_no(each("n", "N", " No ")) == false }
+
+test parse {
+  "hint"  => :hint
+  "board" => :board
+  "help"  => :help
+  "?"     => :help
+}

@@ -1,5 +1,11 @@
 // These tests run the real main on a simulated machine.
 import server/scenarios { run_command, start_command }
+import ./commentary
+import ./race { Race }
+import ./report
+import ./samples
+import ./track { Height, Piece }
+import ./words
 
 fn with_tool(scene: fn()) { scenarios.run(main, autostart: false, scene) }
 
@@ -100,5 +106,88 @@ test "quit ends the program at any question" with scenarios {
   with_tool(() => {
     expect play(two_people, "{lopsided_game} quit y").ends_with("report? (Y/n)\nGoodbye.\n")
     expect play(two_people, "{lopsided_game} n quit").ends_with("box? (Y/n)\nGoodbye.\n")
+  })
+}
+
+test "each race gets its own report and verdict, and an empty answer is a yes" with scenarios {
+  first = Race {
+    red: [:slope(100), :slope(80), :slope(70), :slope(60)],
+    blue: [:flat, :flat, :slope(40), :slope(20)],
+  }
+
+  second = Race {
+    red: [:slope(60), :slope(40), :flat, :hump(10)],
+    blue: [:slope(100), :slope(80), :slope(70), :hump(20)],
+  }
+
+  with_tool(() => {
+    return_game = "a b1 b b2 c b3 d r1 e r2 g r3 i r4 j"
+    output = play(two_people, "{lopsided_game}\n\n\n{return_game}\n\n")
+    (before, some(after)) =
+      output.cut_text("Red had the last pick.") else panic("a return race is offered")
+    expect before.ends_with("{commentary.call_race(first)}\n{shown_report(first)}\n")
+    expect after.ends_with(
+      "{commentary.call_race(second)}\n{commentary.call_match(first, second)}\n{shown_report(second)}"
+    )
+  })
+}
+
+fn shown_report(final: Race) -> Text { "\nShow the race report? (Y/n)\n\n{report.report(final)}\n" }
+
+// Reads a piece off the screen, as a player would.
+fn shown_in_box(output: Str, letter: Str) -> Piece {
+  cells = (output.cut_text("with heights in cm:").1 else panic("the box is shown")).words().list()
+  at = cells.find(letter) else panic("each letter is in the box")
+  height = Height.of(cells[at + 2].to_int() else 0)
+  match (cells[at + 1], height) {
+    ("slope", some(fall)) => :slope(fall)
+    ("hump", some(rise)) => :hump(rise)
+    ("flat", none) => :flat
+    else => panic("each letter has a shape beside it")
+  }
+}
+
+test "the balls race on the pieces that the box showed, in the slots that were typed" (
+  box: Int,
+  seed: Int,
+  first: Side,
+) with scenarios {
+  var rng = random.new(seed)
+  letters = rng.sample("A B C D E F G H I J".words().list(), 8)
+  var slots = samples.played(seed, 0).free_slots()
+  rng.shuffle(edit slots)
+  turns = List.filled_by(7, i => "{letters[i]} {words.slot(slots[i])}")
+  with_tool(() => {
+    output =
+      play("--box={box} --blue human --first {first.name}", "{turns.join(" ")} {letters[7]} y n")
+    var final = Race { red: [:flat; 4], blue: [:flat; 4] }
+    for i, slot in slots {
+      edit ramp = if slot.side is :red { final.red } else { final.blue }
+      ramp[slot.section] = shown_in_box(output, letters[i])
+      picker = if i % 2 == 0 { first } else { first.other() }
+      expect output.contains("\n{picker.title} offers {letters[i]},")
+    }
+
+    expect output.count("where does") == 7
+    expect output.contains("{commentary.call_race(final)}\n{shown_report(final)}")
+  })
+}
+
+test "the computer builds for just the sides that it's given, and only it teases" with scenarios {
+  with_tool(() => {
+    as_blue = play("--box 1 --red computer --blue human", "a quit")
+    expect as_blue.contains("You are Blue, and the computer is Red.")
+    expect as_blue.count("Blue, wh") == 2 and not as_blue.contains("Red, wh")
+    expect as_blue.count("Will you keep it") == 1 and as_blue.contains("?\"\nBlue, where does ")
+
+    together = play(two_people, lopsided_game)
+    expect together.contains("share the keyboard") and not together.contains("Will you keep it")
+  })
+}
+
+test "an unclear answer is asked for again" with scenarios {
+  with_tool(() => {
+    output = play(two_people, "{lopsided_game} maybe y")
+    expect output.count("Show the race report?") == 2 and output.contains("Speed in")
   })
 }

@@ -16,3 +16,9 @@ for box in 0 1 2 3 4 5 9223372036854775807 -9223372036854775808; do
   grep -q 'deciding piece' out
   grep -q '^Return race: ' out
 done
+
+# Input that can't be read, here a folder, is an error and not a goodbye.
+code=0
+"$PROGRAM" --box 1 < . > out 2> errors || code=$?
+test "$code" = 2
+grep -q 'standard input' errors
