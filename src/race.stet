@@ -84,6 +84,17 @@ pub fn Race.lead(self, side: Side) -> Lead {
   lead(@run(side).outcome.time(), @run(side.other()).outcome.time())
 }
 
+// Leads are ordered by their gaps in time, below any win by a stall, and those are all equal.
+pub proof fn wider_wins_lead_by_more(a: Race, side_a: Side, b: Race, side_b: Side) {
+  require a.winner() == side_a, b.winner() == side_b
+  claim (a.lead(side_a) > b.lead(side_b))
+    == match (a.run(side_a.other()).outcome, b.run(side_b.other()).outcome) {
+      (:finished(_), :finished(_)) => a.lead(side_a).time > b.lead(side_b).time
+      (:stalled(_), :finished(_)) => true
+      (_, :stalled(_)) => false
+    }
+}
+
 // There's no contest once a ball has stalled.
 pub type Standing = ahead(Side, time: Int) | level | no_contest
 
