@@ -60,6 +60,7 @@ fn final_lead(game: Game, side: Side) -> Lead {
   lead
 }
 
+// One step of minimax: the mover's best among all the moves' results is the position's own result.
 proof fn best_of_all_moves(game: Game, side: Side, moves: [Move], leads: [Lead], best: Lead) {
   require not game.is_complete(), leads.size == moves.size, leads.has(best)
   require every move: Move { moves.has(move) == (game.refusal(move) is none) }
@@ -76,7 +77,6 @@ proof fn best_of_all_moves(game: Game, side: Side, moves: [Move], leads: [Lead],
   chosen = moves[leads.find(best) else 0]
   prove game.refusal(chosen) is none and is_most(game.after(chosen), side, best)
   prove every lead: Lead { can_force(game, side, lead) == (lead <= best) } by {
-    prove can_force(game.after(chosen), side, lead) == (lead <= best)
     prove every move: Move {
       if game.refusal(move) is none {
         moves.find(move) is some(i)

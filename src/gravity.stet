@@ -57,6 +57,8 @@ pub proof fn every_piece_takes_time(piece: Piece, depth: Int) {
   claim piece_time(piece, depth) > 0
 
   every_straight_takes_time(section_width, depth, depth + piece.descent())
+
+  // A hump is two of these halves.
   every_straight_takes_time(section_width / 2, depth - piece.rise(), depth)
 }
 
@@ -66,5 +68,4 @@ proof fn every_straight_takes_time(width: Int, from: Int, to: Int) {
 
   prove 0 < speed(from) < 12_000_000
   prove 0 < speed(to) < 12_000_000
-  prove length(width, to - from) >= 10_000
 }

@@ -52,6 +52,7 @@ pub spec fn with_piece(layout: Layout, section: Section, id: PieceId) -> Layout 
   filled
 }
 
+// A completion is listed under the piece in its first free slot, and the box has that piece once.
 proof fn each_is_listed_once(full: Layout, layout: Layout, box: [PieceId], tried: Int) {
   require 0 <= tried <= box.size, every id: PieceId { box.count_of(id) <= 1 }
   decreases (layout.count_of(none), tried)
@@ -67,31 +68,14 @@ proof fn each_is_listed_once(full: Layout, layout: Layout, box: [PieceId], tried
     filled = with_piece(layout, section, id)
     each_is_listed_once(full, layout, box, tried - 1)
     each_is_listed_once(full, filled, box, box.size)
-    prove box[..tried] == box[..tried - 1] + [id]
     prove box.count_of(id) <= 1
     prove not box[..tried - 1].has(id)
-    one_slot_at_a_time(full, layout, box, section, id)
-    prove if completes(full, filled, box) { starts_within(full, filled, box[..box.size]) }
-  } else if not layout.has(none) {
-    prove completes(full, layout, box) == (full == layout)
   }
 }
 
 spec fn starts_within(full: Layout, layout: Layout, ids: [PieceId]) -> Bool {
   section = layout.find(none) else return true
   full[section] is some(id) and ids.has(id)
-}
-
-proof fn one_slot_at_a_time(
-  full: Layout,
-  layout: Layout,
-  box: [PieceId],
-  section: Section,
-  id: PieceId,
-) {
-  require layout[section] is none, box.has(id)
-  claim (completes(full, layout, box) and full[section] == id)
-    == (not layout.has(id) and completes(full, with_piece(layout, section, id), box))
 }
 
 // The ramp that `Game.race` makes of a full layout.
@@ -167,8 +151,6 @@ pub proof fn the_real_race_is_counted(game: Game, final: Game, side: Side) {
   } by {
     slot_is_filled(game, final, Slot { side, section })
   }
-
-  prove completes(final.layout(side), game.layout(side), game.unused_pieces())
 }
 
 proof fn slot_is_filled(game: Game, final: Game, slot: Slot) {

@@ -41,7 +41,6 @@ proof fn taking_a_piece(game: Game, layout: Layout, section: Section, id: PieceI
     bit(game, layout[3]),
     1 << id,
   )
-  prove mask(game, filled) == mask(game, layout) | (1 << id) by { cases section }
 }
 
 proof fn in_any_order(a: Int, b: Int, c: Int, d: Int, new: Int) {
@@ -86,10 +85,6 @@ proof fn pairing(
 
 proof fn bit_of_mask(game: Game, layout: Layout, id: PieceId) {
   claim ((mask(game, layout) & (1 << id)) != 0) == (layout.has(id) and not game.is_used(id))
-
-  prove every held in layout {
-    ((bit(game, held) & (1 << id)) != 0) == (held == id and not game.is_used(id))
-  }
 }
 
 proof fn placed_piece_is_not_shared(game: Game, red: Layout, blue: Layout, id: PieceId) {
@@ -98,8 +93,6 @@ proof fn placed_piece_is_not_shared(game: Game, red: Layout, blue: Layout, id: P
   claim if game.is_used(id) { not (red.has(id) and blue.has(id)) }
 
   if game.is_used(id) and red.find(id) is some(r) and blue.find(id) is some(b) {
-    prove not game.unused_pieces().has(id)
-    prove game.red[r] == id and game.blue[b] == id
     ramps_share_no_piece(game, id)
   }
 }
