@@ -27,11 +27,13 @@
 - Times are compared to the microsecond. A dead heat is a draw, and so are two stalls.
 - The last piece goes into the last slot without a question.
 - When the computer offers a piece, it names the best slot on each ramp, but not which is better.
+- Before the last four turns, the computer ranks slots by wins less losses, and breaks a tie by the
+  wider lead in mean time.
 - A hint counts all completions as equally likely. In the last four turns its advice comes from the
   exact search, and so may go against its own figures.
-- The deciding piece is the hump that stalled the loser, if one did. Otherwise it's in the section
-  where swapping the two ramps' pieces would cost the winner most. Of those two, it's the one whose
-  replacement by a 40 cm slope would cost the winner more.
+- The deciding piece is the hump that stalled the loser, if one did. Otherwise, of the sections
+  where the ramps differ, it's in the one where swapping their pieces would cost the winner most. Of
+  those two, it's the one whose replacement by a 40 cm slope would cost the winner more.
 - In a match, a win by a stall is wider than any win on time, and equal wins draw it.
 - An empty answer to a yes-or-no question is a yes. `quit` or the end of the input ends the program
   at any question, with exit code 0. A wrong option or unreadable input exits with 2.

@@ -25,19 +25,46 @@ jobs for a return race with the same box, and the wider win takes the match.
 
 ## What's proved
 
+**Building**
 - No piece is on the ramps twice, and a placed piece is never moved or replaced.
 - The builder who didn't offer a piece places it, and then picks the next. Any unused piece may be
-  offered and any free slot chosen, and a typed move is played only if the rules allow it.
+  offered and any free slot chosen. A move that's accepted from a player, or chosen by the computer,
+  is one that the rules allow.
 - Both ramps race with all four sections, each holding the piece that was put there.
+
+**Racing**
 - A ball never gets through a section that reaches its starting height, and nothing else stops it.
+- After the launch and each section, the ball is as deep as the track is there.
+- The launch and each section take the time that the formulas in src/gravity.stet give, and the
+  finishing time is their total. That those formulas are good physics is only tested.
 - A side wins exactly when its ball finishes, and the other finishes later or not at all.
+- The wider win takes a match, and a win by a stall is the widest.
+- A report is made from the race that has just been run, and a match from its two races in order.
+  What's then printed about them is only tested.
+
+**The computer**
+- It judges ramps by the final race's own timing, at every turn. A forecast counts each possible
+  final race once, and gives it to the side that would really win it. Its mean time and its warning
+  of a stall come from the real run down each completion of that ramp. Each of the pair of choices
+  carries the forecast for its own slot. Which choice it prefers before the last four turns is only
+  tested.
+- In the last four turns it plays perfectly: any margin that it could force before its move, it can
+  still force afterward. So it wins as widely, or loses as narrowly, as can be guaranteed.
+
+These proofs are about calls that return. Timing a ball is also proved never to crash or hang, but
+the computer's searches and the printing aren't.
 
 ## What's only tested
 
-- The times. They're compared with a step-by-step model, to two microseconds a section.
-- That the computer judges by the race's own timing. Both call `roll` in src/physics.stet, and a test
-  compares forecasts with running every possible final race.
-- The computer's choices, the deal, the deciding piece, who takes a match, and all that's printed.
+- The physics. Times are compared with a step-by-step model and with Newton's laws, to two
+  microseconds a section, and speeds and track lengths with Newton's laws.
+- That a ramp's mean time over its own completions is also its mean over all the possible races.
+- The computer's picks and places in the first four turns, and that each of the pair of choices is
+  the best slot on its ramp.
+- The deal, the deciding piece, and where the winner took the lead.
+- Reading what's typed, the loop that joins the moves into a game, and all that's printed. One test
+  plays random games through the whole program, and checks that the race and its report are for the
+  pieces that the screen showed.
 
-It's checked at run time that each of the computer's moves is allowed, and that the ramps are
-complete before a race.
+It's also checked at run time that each move is allowed, and that the ramps are complete before a
+race.
