@@ -59,8 +59,8 @@ the computer's searches and the printing aren't.
 - The physics. Times are compared with a step-by-step model and with Newton's laws, to two
   microseconds a section, and speeds and track lengths with Newton's laws.
 - That a ramp's mean time over its own completions is also its mean over all the possible races.
-- The computer's picks and places in the first four turns, and that each of the pair of choices is
-  the best slot on its ramp.
+- The computer's picks and places in the first four turns, and that the pair of choices has the best
+  slot of each ramp that isn't full.
 - The deal, the deciding piece, and where the winner took the lead.
 - Reading what's typed, the loop that joins the moves into a game, and all that's printed. One test
   plays random games through the whole program, and checks that the race and its report are for the
