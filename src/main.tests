@@ -102,6 +102,18 @@ test "the return race has the same box, and the other side picks first" with sce
   })
 }
 
+test "a match that's won by less than a millisecond shows the wider win" with scenarios {
+  first_game = "b r1 j r2 c r3 g r4 a b1 d b2 i b3 h"
+  return_game = "b r1 j r2 a r3 c r4 e b1 g b2 f b3 d"
+  with_tool(() => {
+    expect play(two_people, "{first_game} n y {return_game}").contains("""
+      First race:  Blue wins by 0.099469 s, in 1.659 s.
+      Return race: Red wins by 0.098875 s, in 1.798 s.
+      Blue takes the match!
+      """)
+  })
+}
+
 test "quit ends the program at any question" with scenarios {
   with_tool(() => {
     expect play(two_people, "{lopsided_game} quit y").ends_with("report? (Y/n)\nGoodbye.\n")
