@@ -1,3 +1,4 @@
+import ./samples
 import ./track { Ramp }
 
 const steep: Ramp = [:slope(120), :slope(30), :slope(10), :flat]
@@ -54,4 +55,37 @@ test "a match gives each race's verdict on its own line, and then the wider winn
 test "Red is called alone once Blue has stalled" {
   expect call_race(Race { red: straight, blue: blocked }).lines()[2..4]
     == ["  2. Red swoops down and Blue stalls on a hump.", "  3. Red swoops down."]
+}
+
+// Red's margin in seconds, as a player would read it from a verdict. A stall counts as a minute.
+fn shown_margin(line: Str) -> F64 {
+  size = match line.cut_text(" wins by ").1 {
+    some(rest) => rest.cut(' ').0.to_float() else panic("a margin is a number")
+    none => if line.contains("finishes alone") { 60.0 } else { 0.0 }
+  }
+
+  if line.contains("Blue") { -size } else { size }
+}
+
+fn expect_margins_explain_match(first: Race, second: Race) {
+  [_, _, one, other, ending] = call_match(first, second).lines() else panic("a match has 5 lines")
+  total = shown_margin(one) + shown_margin(other)
+  expect (ending == "Red takes the match!") == (total > 0.0)
+  expect (ending == "Blue takes the match!") == (total < 0.0)
+}
+
+test "the margins that are shown say who takes the match" (first: Race, second: Race) {
+  expect_margins_explain_match(first, second)
+}
+
+test "the margins that are shown say who takes the match, however close it is" {
+  races = List
+    .filled_by(2000, seed => samples.played(seed, 8).race())
+    .sorted_by(final => final.lead(:red).time.abs())
+  for i, first in races {
+    for near in races[i..].first_items(4) {
+      expect_margins_explain_match(first, near)
+      expect_margins_explain_match(first, Race { red: near.blue, blue: near.red })
+    }
+  }
 }
