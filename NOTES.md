@@ -35,5 +35,7 @@
   where the ramps differ, it's in the one where swapping their pieces would cost the winner most. Of
   those two, it's the one whose replacement by a 40 cm slope would cost the winner more.
 - In a match, a win by a stall is wider than any win on time, and equal wins draw it.
+- Times are shown to the millisecond. A gap is shown to the microsecond if it's under a millisecond,
+  or if a match's two margins differ but would look the same.
 - An empty answer to a yes-or-no question is a yes. `quit` or the end of the input ends the program
   at any question, with exit code 0. A wrong option or unreadable input exits with 2.

@@ -40,7 +40,8 @@ fn standing(final: Race, section: Section) -> Text {
   }
 }
 
-pub fn verdict(final: Race) -> Text {
+// In a match, `beside` is the other race's margin.
+pub fn verdict(final: Race, beside: Int = 0) -> Text {
   winner = final.winner() else {
     return match final.run(:red).outcome {
       :finished(time) => "It's a dead heat at {words.seconds(time)}"
@@ -51,7 +52,7 @@ pub fn verdict(final: Race) -> Text {
   time = final.run(winner).outcome.time() else panic("a winner has finished")
   match final.run(winner.other()).outcome {
     :finished(slower) =>
-      "{winner.title} wins by {words.gap(slower - time)}, in {words.seconds(time)}"
+      "{winner.title} wins by {words.gap(slower - time, beside)}, in {words.seconds(time)}"
     :stalled(_) => "{winner.title} finishes alone, and wins in {words.seconds(time)}"
   }
 }
@@ -63,5 +64,10 @@ pub fn call_match(first: Race, second: Race) -> Text {
     "The match is drawn!"
   }
 
-  "\n=== The match ===\nFirst race:  {verdict(first)}.\nReturn race: {verdict(second)}.\n{ending}"
+  earlier = verdict(first, beside: margin(second))
+  later = verdict(second, beside: margin(first))
+  "\n=== The match ===\nFirst race:  {earlier}.\nReturn race: {later}.\n{ending}"
 }
+
+// This is 0 if a ball stalls.
+fn margin(final: Race) -> Int { final.lead(:red).time.abs() }

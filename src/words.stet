@@ -32,10 +32,16 @@ pub fn millionths(amount: Int, places: Int) -> Text {
 
 pub fn seconds(time: Int) -> Text { "{millionths(time, 3)} s" }
 
-// A photo finish gets more places, so that nobody wins by 0.000 s.
-pub fn gap(time: Int) -> Text { "{millionths(time, if time < 1000 { 6 } else { 3 })} s" }
+// A close call gets more places, so that nobody wins by 0.000 s, and a gap never looks the same as
+// a different one that's shown beside it.
+pub fn gap(time: Int, beside: Int = 0) -> Text {
+  is_close = time < 1000 or (time != beside and seconds(time) == seconds(beside))
+  "{millionths(time, if is_close { 6 } else { 3 })} s"
+}
 
 expect (letter(0), letter(9)) == ("A", "J")
 expect slot(Slot { side: :blue, section: 3 }) == "B4"
 expect seconds(2_520_842) == "2.521 s"
 expect (gap(1), gap(1000)) == ("0.000001 s", "0.001 s")
+expect gap(99_469, beside: 98_875) == "0.099469 s"
+expect gap(99_469, beside: each(99_469, 99_600)) == "0.099 s"
