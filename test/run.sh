@@ -21,4 +21,4 @@ done
 code=0
 "$PROGRAM" --box 1 < . > out 2> errors || code=$?
 test "$code" = 2
-grep -q 'standard input' errors
+test "$(cat errors)" = "you-pick-i-place: standard input: it's a folder"
