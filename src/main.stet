@@ -1,6 +1,7 @@
 import cli
 import io
 import random
+import system
 import ./deal
 import ./game { Game }
 import ./race { Side }
@@ -32,7 +33,7 @@ fn main() -> u8 {
   session.play_match(Game(deal.deal(edit rng), options.first), builders, edit input) catch e {
     match e {
       session.Quit(_) => Console.print("Goodbye.")
-      io.Error(reason) => return io.report(2, "{name}: {reason}")
+      io.Error(reason) => return io.report(2, system.unquoted_line("{name}: {reason.unquoted()}"))
     }
   }
 
