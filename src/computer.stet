@@ -3,6 +3,7 @@ import ./deal { PieceId }
 import ./endgame
 import ./forecast { Forecast }
 import ./game { Game, Move }
+import ./possible
 import ./race { Lead, Side, Slot }
 
 // With this few turns left, it searches every line of play. A fifth gained next to nothing.
@@ -17,6 +18,22 @@ pub data Placement { slot: Slot, forecast: Forecast }
 spec fn is_faithful(placement: Placement, game: Game) -> Bool {
   game.refusal(:place(placement.slot)) is none
     and placement.forecast == forecast.forecast(game.after(:place(placement.slot)))
+    and placement.forecast.red.wins == possible.wins(game.after(:place(placement.slot)), :red)
+    and placement.forecast.blue.wins == possible.wins(game.after(:place(placement.slot)), :blue)
+}
+
+// The placer's wins less its losses, over all the final races with the piece on offer in this slot.
+spec fn net_wins(game: Game, slot: Slot) -> Int {
+  if game.refusal(:place(slot)) is not none { return 0 }
+  placed = game.after(:place(slot))
+  possible.wins(placed, game.mover()) - possible.wins(placed, game.mover().other())
+}
+
+// Whether the piece on offer may go into the slot, and no other would give the placer more.
+spec fn is_best_slot(game: Game, slot: Slot) -> Bool {
+  game.refusal(:place(slot)) is none and every other: Slot {
+    if game.refusal(:place(other)) is none { net_wins(game, other) <= net_wins(game, slot) }
+  }
 }
 
 // Ranks forecasts for one side by wins less losses, and then by the lead in mean time. Forecasts
@@ -32,17 +49,42 @@ fn worth(outlook: Forecast, side: Side) -> (Int, Lead) {
 pub fn choices(game: Game) -> List<Placement> {
   claim every choice in result { is_faithful(choice, game) }
 
+  // A ramp with a free slot has a choice, and before the last four turns, none of its slots is
+  // better.
+  claim every slot: Slot {
+    if game.piece_at(slot) is none {
+      any choice in result {
+        choice.slot.side == slot.side
+          and (game.turns_left() <= 4 or net_wins(game, slot) <= net_wins(game, choice.slot))
+      }
+    }
+  }
+
   placer = game.mover()
-  [placer, placer.other()].filter_map(side => {
-    slots = game.free_slots().filter(slot => slot.side == side)
-    placements =
-      slots.map(slot => Placement { slot, forecast: forecast.forecast(game.after(:place(slot))) })
-    best_of(placements, game)
-  })
+  [best_on_ramp(game, placer), best_on_ramp(game, placer.other())].filter_map(best => best)
+}
+
+fn best_on_ramp(game: Game, side: Side) -> Placement? {
+  claim if result is some(best) { is_faithful(best, game) and best.slot.side == side }
+  claim every slot: Slot {
+    if slot.side == side and game.piece_at(slot) is none {
+      result is some(best)
+        and (game.turns_left() <= 4 or net_wins(game, slot) <= net_wins(game, best.slot))
+    }
+  }
+
+  slots = game.free_slots().filter(slot => slot.side == side)
+  placements =
+    slots.map(slot => Placement { slot, forecast: forecast.forecast(game.after(:place(slot))) })
+  best_of(placements, game)
 }
 
 fn best_of(placements: [Placement], game: Game) -> Placement? {
-  claim if result is some(best) { placements.has(best) }
+  proved require every placement in placements { is_faithful(placement, game) }
+  claim if result is some(best) { placements.has(best) } else { placements.is_empty() }
+  claim if result is some(best) and game.turns_left() > 4 {
+    every other in placements { net_wins(game, other.slot) <= net_wins(game, best.slot) }
+  }
 
   if is_endgame(game) {
     placements.max_by(placement => endgame.lead_after(game, :place(placement.slot)))
@@ -53,6 +95,7 @@ fn best_of(placements: [Placement], game: Game) -> Placement? {
 
 fn best_placement(game: Game) -> Placement {
   claim is_faithful(result, game)
+  claim if game.turns_left() > 4 { is_best_slot(game, result.slot) }
 
   best_of(choices(game), game) else panic("an unfinished game has a free slot")
 }
@@ -70,6 +113,7 @@ pub fn best_move(game: Game) -> Move {
 
   claim game.refusal(result) is none
   claim if game.turns_left() <= 4 { endgame.is_perfect(game, result) }
+  claim if game.turns_left() > 4 and result is :place(slot) { is_best_slot(game, slot) }
 
   if is_endgame(game) {
     endgame.best_move(game)
