@@ -36,6 +36,22 @@ spec fn is_best_slot(game: Game, slot: Slot) -> Bool {
   }
 }
 
+// Whether some slot for this piece, once it's offered, would give the placer at least that much.
+spec fn leaves(game: Game, id: PieceId, at_least: Int) -> Bool {
+  game.refusal(:offer(id)) is none and any slot: Slot {
+    game.piece_at(slot) is none and net_wins(game.after(:offer(id)), slot) >= at_least
+  }
+}
+
+// Whether the piece may be offered, and any other would leave the placer with as much.
+spec fn is_most_awkward(game: Game, id: PieceId) -> Bool {
+  game.refusal(:offer(id)) is none and every other: PieceId {
+    every amount: Int {
+      if not game.is_used(other) and leaves(game, id, amount) { leaves(game, other, amount) }
+    }
+  }
+}
+
 // Ranks forecasts for one side by wins less losses, and then by the lead in mean time. Forecasts
 // for the same turn count equally many races.
 fn worth(outlook: Forecast, side: Side) -> (Int, Lead) {
@@ -100,11 +116,21 @@ fn best_placement(game: Game) -> Placement {
   best_of(choices(game), game) else panic("an unfinished game has a free slot")
 }
 
+// What the better of the two choices for this piece is worth to the placer.
+fn worth_of_offer(game: Game, id: PieceId) -> (Int, Lead) {
+  proved require game.turns_left() > 4
+  claim every amount: Int { leaves(game, id, amount) == (amount <= result.0) }
+
+  worth(best_placement(game.after(:offer(id))).forecast, game.picker.other())
+}
+
 // The piece whose better choice does the placer least good.
 fn most_awkward_piece(game: Game) -> PieceId {
-  placer = game.picker.other()
+  proved require game.turns_left() > 4
+  claim is_most_awkward(game, result)
+
   box = game.unused_pieces()
-  worths = box.map(id => worth(best_placement(game.after(:offer(id))).forecast, placer))
+  worths = box.map(id => worth_of_offer(game, id))
   box[worths.find_min_by(value => value) else panic("the box outlasts the slots")]
 }
 
@@ -113,7 +139,14 @@ pub fn best_move(game: Game) -> Move {
 
   claim game.refusal(result) is none
   claim if game.turns_left() <= 4 { endgame.is_perfect(game, result) }
-  claim if game.turns_left() > 4 and result is :place(slot) { is_best_slot(game, slot) }
+
+  // Before that, it goes by who would really win each of the possible final races.
+  claim if game.turns_left() > 4 {
+    match result {
+      :offer(id) => is_most_awkward(game, id)
+      :place(slot) => is_best_slot(game, slot)
+    }
+  }
 
   if is_endgame(game) {
     endgame.best_move(game)
