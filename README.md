@@ -36,18 +36,21 @@ jobs for a return race with the same box, and the wider win takes the match.
 - A ball never gets through a section that reaches its starting height, and nothing else stops it.
 - After the launch and each section, the ball is as deep as the track is there.
 - The launch and each section take the time that the formulas in src/gravity.stet give, and the
-  finishing time is their total. That those formulas are good physics is only tested.
+  finishing time is their total. Those formulas round each straight stretch to the microsecond, and
+  that they're good physics is only tested.
 - A side wins exactly when its ball finishes, and the other finishes later or not at all.
 - The wider win takes a match, and a win by a stall is the widest.
 - A report is made from the race that has just been run, and a match from its two races in order.
   What's then printed about them is only tested.
 
 **The computer**
-- It judges ramps by the final race's own timing, at every turn. A forecast counts each possible
-  final race once, and gives it to the side that would really win it. Its mean time and its warning
-  of a stall come from the real run down each completion of that ramp. Each of the pair of choices
-  carries the forecast for its own slot. Which choice it prefers before the last four turns is only
-  tested.
+- Its forecasts use the final race's own timing. A forecast counts each possible final race once,
+  and gives it to the side that would really win it. Its mean time and its warning of a stall come
+  from the real run down each completion of that ramp.
+- In the first four turns it plays by those counts. It places a piece where its wins less its losses
+  are greatest, and offers the piece whose best slot gives the placer least.
+- The pair of choices has a slot on each ramp that isn't full, with the forecast for that slot. In
+  the first four turns, it's that ramp's best slot by wins less losses.
 - In the last four turns it plays perfectly: any margin that it could force before its move, it can
   still force afterward. So it wins as widely, or loses as narrowly, as can be guaranteed.
 
@@ -59,8 +62,8 @@ the computer's searches and the printing aren't.
 - The physics. Times are compared with a step-by-step model and with Newton's laws, to two
   microseconds a section, and speeds and track lengths with Newton's laws.
 - That a ramp's mean time over its own completions is also its mean over all the possible races.
-- The computer's picks and places in the first four turns, and that the pair of choices has the best
-  slot of each ramp that isn't full.
+- How the computer breaks a tie in the first four turns, and that the pair of choices has each
+  ramp's best slot in the last four.
 - The deal, the deciding piece, and where the winner took the lead.
 - Reading what's typed, the loop that joins the moves into a game, and all that's printed. One test
   plays random games through the whole program, and checks that the race and its report are for the
