@@ -6,9 +6,16 @@
   computer offers the piece for which the better of the two is worth least.
 - Must both ramps end at the same height? The spec doesn't say so, and they needn't. Every section
   is equally wide, so both balls race to the same finish line.
-- Should a single race be fair? Under the spec's rules it isn't: when the computer plays itself, the
-  last picker wins nearly every time, and a smaller box doesn't change that. So the player gets that
-  job by default, and is then offered a return race with the jobs swapped.
+- Should a single race be fair? Under the spec's rules it isn't: with perfect play, the last picker
+  wins with every one of boxes 0 to 199, and a smaller box doesn't help when the computer plays
+  itself. So the player gets that job by default, and is then offered a return race with the jobs
+  swapped.
+- Does a lead count in the middle of a section? It's only measured where a section ends. So in about
+  one race in a hundred, the winner falls behind for a moment after it "took the lead for good". The
+  report could instead say that it led at the end of every section from there on.
+- Should a finish within four microseconds be a draw? Each straight stretch is rounded to the
+  microsecond, and the totals decide. So about one race in two million goes to a ball that exact
+  physics would make up to three microseconds slower. The alternative is a dead heat, or finer units.
 
 ## Rules that must always hold
 1. No piece is used twice, and a piece stays where it was put.
@@ -26,7 +33,8 @@
   that, and about one box in six has it.
 - Times are compared to the microsecond. A dead heat is a draw, and so are two stalls.
 - The last piece goes into the last slot without a question.
-- When the computer offers a piece, it names the best slot on each ramp, but not which is better.
+- When the computer offers a piece, it names the best slot on each ramp, but not which is better. It
+  names none once a ramp is full.
 - Before the last four turns, the computer ranks slots by wins less losses, and breaks a tie by the
   wider lead in mean time.
 - A hint counts all completions as equally likely. In the last four turns its advice comes from the
@@ -37,5 +45,7 @@
 - In a match, a win by a stall is wider than any win on time, and equal wins draw it.
 - Times are shown to the millisecond. A gap is shown to the microsecond if it's under a millisecond,
   or if a match's two margins differ but would look the same.
-- An empty answer to a yes-or-no question is a yes. `quit` or the end of the input ends the program
-  at any question, with exit code 0. A wrong option or unreadable input exits with 2.
+- An empty answer to a yes-or-no question is a yes. An unclear one, even `help`, gets the question
+  again.
+- `quit` or the end of the input ends the program at any question, with exit code 0. A wrong option
+  or unreadable input exits with 2.
