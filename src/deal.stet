@@ -12,7 +12,7 @@ pub type Deal = [Piece; box_size]
 const slope_heights: List<Height> = [10, 20, 30, 40, 50, 60, 70, 80, 100, 120]
 const hump_heights: List<Height> = [10, 15, 20, 25]
 
-// Only this hump can stop a ball. A good last picker can usually force that, so it's kept rare.
+// Only this hump can stop a ball. That leaves no race to watch, so it's kept rare.
 const tall_hump: Piece = :hump(35)
 const boxes_per_tall_hump = 6
 
