@@ -1,21 +1,7 @@
 # Notes
 
 ## Open questions
-- What are the "awkward pairs of choices"? The spec also says that a builder offers one piece, so
-  the pair is taken to be the placer's two choices, keeping the piece or giving it back. The
-  computer offers the piece for which the better of the two is worth least.
-- Must both ramps end at the same height? The spec doesn't say so, and they needn't. Every section
-  is equally wide, so both balls race to the same finish line.
-- Should a single race be fair? Under the spec's rules it isn't: with perfect play, the last picker
-  wins with every one of boxes 0 to 199, and a smaller box doesn't help when the computer plays
-  itself. So the player gets that job by default, and is then offered a return race with the jobs
-  swapped.
-- Does a lead count in the middle of a section? It's only measured where a section ends. So in about
-  one race in a hundred, the winner falls behind for a moment after it "took the lead for good". The
-  report could instead say that it led at the end of every section from there on.
-- Should a finish within four microseconds be a draw? Each straight stretch is rounded to the
-  microsecond, and the totals decide. So about one race in two million goes to a ball that exact
-  physics would make up to three microseconds slower. The alternative is a dead heat, or finer units.
+None.
 
 ## Rules that must always hold
 1. No piece is used twice, and a piece stays where it was put.
@@ -23,25 +9,45 @@
 3. Both ramps have the same number of sections when the race starts.
 4. A ball never climbs above its starting height.
 5. The ball that gets there first wins, with the times that gravity gives it.
-6. The computer judges ramps by the same timing calculation as the final race.
+6. At every level, the computer makes only allowed moves, and judges ramps by the same timing
+   calculation as the final race.
+7. A turning point is true: each move that's listed keeps a sure win, no other move there does, and
+   "never had a sure win" means never. A sure win holds against any play, and a draw isn't a win.
+8. Practice never changes a counted race, or who takes the match.
 
 ## Other rules
 - A box holds six different slopes, two flats and two different humps, so two pieces are left over.
 - Each ramp has a fixed launch, 50 cm wide and 30 cm deep, and then four sections, each 1 m wide.
+  The ramps may end at different heights.
 - The ball is solid, rolls without slipping, loses no energy and never leaves the track.
 - A hump whose crest is level with the start, or higher, stalls the ball. Only the 35 cm hump can do
   that, and about one box in six has it.
-- Times are compared to the microsecond. A dead heat is a draw, and so are two stalls.
+- Each straight stretch is timed to the microsecond, and the totals decide a race, even where exact
+  physics would just reverse it. A dead heat is a draw, and so are two stalls.
+- A lead counts only where a section ends.
+- A single race favors the last picker, and it's the return race that makes a match fair.
 - The last piece goes into the last slot without a question.
+- The pair of choices is the placer's: to keep the one piece on offer, or to give it to the picker.
 - When the computer offers a piece, it names the best slot on each ramp, but not which is better. It
   names none once a ramp is full.
 - Before the last four turns, the computer ranks slots by wins less losses, and breaks a tie by the
-  wider lead in mean time.
+  wider lead in mean time. It ranks a piece by how little its best slot gives the placer. In the
+  last four turns, it ranks every move by the lead that it can then force.
+- Equal moves rank in the prompt's order, except that before the last four turns, slots on the
+  computer's own ramp come first.
+- Of its n moves, the computer passes over the best (n − 1) / 4 at `medium`, the best (n − 1) / 2 at
+  `easy`, both rounded down, and none at `hard`. Hints and the pair of choices ignore the level.
 - A hint counts all completions as equally likely. In the last four turns its advice comes from the
   exact search, and so may go against its own figures.
 - The deciding piece is the hump that stalled the loser, if one did. Otherwise, of the sections
   where the ramps differ, it's in the one where swapping their pieces would cost the winner most. Of
   those two, it's the one whose replacement by a 40 cm slope would cost the winner more.
+- A report ends with the turning point: the last move by which a builder who didn't win gave up a
+  sure win. It takes at most three seconds, and is only worked out if it's asked for.
+- A turning point can be retried if it was a person's move, and only after its report. In practice,
+  it's found among all the moves, including those carried over.
+- Practice starts with the board and the question. If a piece is already on offer, the computer
+  doesn't name its pair of slots again.
 - In a match, a win by a stall is wider than any win on time, and equal wins draw it.
 - Times are shown to the millisecond. A gap is shown to the microsecond if it's under a millisecond,
   or if a match's two margins differ but would look the same.
