@@ -116,22 +116,31 @@ fn best_placement(game: Game) -> Placement {
   best_of(choices(game), game) else panic("an unfinished game has a free slot")
 }
 
-// What the better of the two choices for this piece is worth to the placer.
-fn worth_of_offer(game: Game, id: PieceId) -> (Int, Lead) {
-  proved require game.turns_left() > 4
-  claim every amount: Int { leaves(game, id, amount) == (amount <= result.0) }
+// What a move is worth to the mover. An offer is judged by the placer's better choice. In the last
+// turns no races are counted, and only the lead that can be forced matters.
+fn merit(game: Game, move: Move) -> (Int, Lead) {
+  if is_endgame(game) { return (0, endgame.lead_after(game, move)) }
 
-  worth(best_placement(game.after(:offer(id))).forecast, game.picker.other())
+  outlook = match move {
+    :offer(_) => best_placement(game.after(move)).forecast
+    :place(_) => forecast.forecast(game.after(move))
+  }
+
+  worth(outlook, game.mover())
 }
 
-// The piece whose better choice does the placer least good.
-fn most_awkward_piece(game: Game) -> PieceId {
-  proved require game.turns_left() > 4
-  claim is_most_awkward(game, result)
+// The allowed moves, in the order that settles a tie. That's the prompt's order, except that before
+// the last turns, keeping a piece comes before giving it.
+fn candidates(game: Game) -> List<Move> {
+  if is_endgame(game) { return game.moves() }
+  game.moves().sorted_by(move => move is :place(slot) and slot.side != game.mover())
+}
 
-  box = game.unused_pieces()
-  worths = box.map(id => worth_of_offer(game, id))
-  box[worths.find_min_by(value => value) else panic("the box outlasts the slots")]
+// All the allowed moves, best first.
+fn ranking(game: Game) -> List<Move> {
+  var rated = candidates(game).map(move => (merit(game, move), move))
+  rated.sort_with((a, b) => a.0 > b.0)
+  rated.map(((_, move)) => move)
 }
 
 pub fn best_move(game: Game) -> Move {
@@ -148,11 +157,5 @@ pub fn best_move(game: Game) -> Move {
     }
   }
 
-  if is_endgame(game) {
-    endgame.best_move(game)
-  } else if game.offered is none {
-    :offer(most_awkward_piece(game))
-  } else {
-    :place(best_placement(game).slot)
-  }
+  ranking(game)[0]
 }

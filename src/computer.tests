@@ -1,4 +1,5 @@
 import ./samples
+import ./words
 
 test "the computer keeps a steep slope for the top of its own ramp" {
   picker = each(Side.all)
@@ -177,4 +178,51 @@ test "before the last four turns, it takes the best slot, and offers the piece w
 
     expect offers.map(best_score).min() == best_score(game.after(best_move(game)))
   }
+}
+
+fn ranked(game: Game) -> Text { ranking(game).map(words.move).join(" ") }
+
+test "the ranking of box 7's first offers, and of the slots for its A" {
+  expect ranked(samples.opening(7)) == "F E D G H C I B J A"
+  expect ranked(samples.opening(7, :red).after(:offer(0))) == "B1 B2 R4 B3 R3 B4 R2 R1"
+}
+
+// A move's score for the mover, and then how it fares in a tie. More is better.
+fn model_rank(game: Game, move: Move) -> ((Int, Int), Bool, Int) {
+  earliness = -(game.moves().find(move) else panic("the move is allowed"))
+  if game.free_slots().size <= 4 {
+    sign = if game.mover() is :red { 1 } else { -1 }
+    return ((sign * best_margin(game.after(move)), 0), false, earliness)
+  }
+
+  if move is :place(slot) {
+    return (model_score(game, move), slot.side != game.picker, earliness)
+  }
+
+  (wins, gap) = best_score(game.after(move))
+  ((-wins, -gap), false, earliness)
+}
+
+test "every move is ranked, best first, with equal ones in their usual order" {
+  for seed in 0..24 {
+    start = samples.played(seed, 2 + seed % 6)
+    for game in [start, start.after(start.moves()[seed % 3])] {
+      ranks = game.moves().map(move => (model_rank(game, move), move))
+      expect ranking(game) == ranks.sorted_by(rank => rank.0).reversed().map(rank => rank.1)
+    }
+  }
+}
+
+test "of equal slots, Blue prefers its own, and in the last four turns the prompt's first" {
+  var game = Game([:flat; 10], :red)
+  for id, slot in [Slot { side: :red, section: 0 }, Slot { side: :blue, section: 0 }] {
+    game = game.after(:offer(id)).after(:place(slot))
+  }
+
+  expect ranked(game.after(:offer(9))) == "B2 B3 B4 R2 R3 R4"
+  for id, slot in [Slot { side: :red, section: 1 }, Slot { side: :blue, section: 1 }] {
+    game = game.after(:offer(2 + id)).after(:place(slot))
+  }
+
+  expect ranked(game.after(:offer(9))) == "R3 R4 B3 B4"
 }

@@ -35,14 +35,6 @@ pub spec fn is_perfect(game: Game, move: Move) -> Bool {
 // The mover's lead at the finish, if both builders play their best after this move.
 pub fn lead_after(game: Game, move: Move) -> Lead { final_lead(game.after(move), game.mover()) }
 
-pub fn best_move(game: Game) -> Move {
-  require not game.is_complete()
-
-  claim is_perfect(game, result)
-
-  game.moves().max_by(move => lead_after(game, move)) else panic("an unfinished game has a move")
-}
-
 fn final_lead(game: Game, side: Side) -> Lead {
   claim is_most(game, side, result)
 

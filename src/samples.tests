@@ -43,3 +43,9 @@ pub fn played(seed: Int, turns: Turns) -> Game {
 
   state
 }
+
+// The game that `--box` and `--first` start.
+pub fn opening(box: Int, first: Side = :blue) -> Game {
+  var rng = random.new(box)
+  Game(deal.deal(edit rng), first)
+}

@@ -1,5 +1,6 @@
 // How pieces, slots and measurements are written.
 import ./deal { PieceId }
+import ./game { Move }
 import ./physics { million }
 import ./race { Slot }
 import ./track { Piece }
@@ -7,6 +8,14 @@ import ./track { Piece }
 pub fn letter(id: PieceId) -> Text { "{Char(u8(Int('A') + id))}" }
 
 pub fn slot(place: Slot) -> Text { "{place.side.title.first_bytes(1)}{place.section + 1}" }
+
+// As a player would type it.
+pub fn move(choice: Move) -> Text {
+  match choice {
+    :offer(id) => letter(id)
+    :place(place) => slot(place)
+  }
+}
 
 // For a sentence.
 pub fn piece(shape: Piece) -> Text {
