@@ -6,6 +6,17 @@ import ./game { Game, Move }
 import ./possible
 import ./race { Lead, Side, Slot }
 
+pub type Level = easy | medium | hard
+
+// How many of its best moves the computer passes over, when it has this many to choose from.
+fn Level.passes_over(self, moves: Int) -> Int {
+  match self {
+    :easy => (moves - 1) / 2
+    :medium => (moves - 1) / 4
+    :hard => 0
+  }
+}
+
 // With this few turns left, it searches every line of play. A fifth gained next to nothing.
 const endgame_turns = 4
 
@@ -143,6 +154,15 @@ fn ranking(game: Game) -> List<Move> {
   rated.map(((_, move)) => move)
 }
 
+pub fn move_at(level: Level, game: Game) -> Move {
+  require not game.is_complete()
+
+  claim game.refusal(result) is none
+
+  ranked = ranking(game)
+  ranked[level.passes_over(ranked.size)]
+}
+
 pub fn best_move(game: Game) -> Move {
   require not game.is_complete()
 
@@ -157,5 +177,5 @@ pub fn best_move(game: Game) -> Move {
     }
   }
 
-  ranking(game)[0]
+  move_at(:hard, game)
 }

@@ -36,10 +36,11 @@ test "no other offer would leave the placer with less" {
 }
 
 test "the computer's move is always allowed" {
+  level = each(Level.all)
   for seed in 0..12 {
     var game = samples.played(seed, 2 + seed % 6)
     while not game.is_complete() {
-      move = best_move(game)
+      move = move_at(level, game)
       expect game.refusal(move) is none
       game = game.after(move)
     }
@@ -225,4 +226,11 @@ test "of equal slots, Blue prefers its own, and in the last four turns the promp
   }
 
   expect ranked(game.after(:offer(9))) == "R3 R4 B3 B4"
+}
+
+test "how many moves each level passes over, out of one to ten" {
+  passed = Level.all.map(level => List.filled_by(10, i => level.passes_over(i + 1)))
+  expect passed[Int(Level.easy)] == [0, 0, 1, 1, 2, 2, 3, 3, 4, 4]
+  expect passed[Int(Level.medium)] == [0, 0, 0, 0, 1, 1, 1, 1, 2, 2]
+  expect passed[Int(Level.hard)] == [0; 10]
 }

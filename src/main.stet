@@ -2,6 +2,7 @@ import cli
 import io
 import random
 import system
+import ./computer { Level }
 import ./deal
 import ./game { Game }
 import ./race { Side }
@@ -17,19 +18,22 @@ const fresh_boxes = 100_000
 data Options {
   red: Builder = :human,      // who builds for Red
   blue: Builder = :computer,  // who builds for Blue
+  level: Level = :hard,       // how well the computer plays
   first: Side = :blue,        // who picks first, which is the harder job
   box: Int?,                  // play with box number N, in place of a random one
 }
 
-Options is cli.Cli { red as "--red", blue as "--blue", first as "--first" }
+Options is cli.Cli {
+  red as "--red", blue as "--blue", level as "--level", first as "--first"
+}
 
 fn main() -> u8 {
   options = cli.read<Options>(name) catch e { return cli.report(e) }
   box = options.box else Random.below(fresh_boxes)
   var rng = random.new(box), input = io.stdin()
   Console.print("YOU PICK, I PLACE (box {box})\n\n{screen.help}")
-  Console.print("\n{session.introduction(options.red, options.blue)}")
-  builders = Builders { red: options.red, blue: options.blue }
+  builders = Builders { red: options.red, blue: options.blue, level: options.level }
+  Console.print("\n{builders.introduction()}")
   session.play_match(Game(deal.deal(edit rng), options.first), builders, edit input) catch e {
     match e {
       session.Quit(_) => Console.print("Goodbye.")

@@ -6,6 +6,7 @@ import ./report
 import ./samples
 import ./track { Height, Piece }
 import ./words
+import ./advice
 
 fn with_tool(scene: fn()) { scenarios.run(main, autostart: false, scene) }
 
@@ -73,7 +74,7 @@ test "a box's number deals it again" with scenarios {
 }
 
 test "a wrong option exits with 2" with scenarios {
-  arguments = each("--box many", "--first green", "extra")
+  arguments = each("--box many", "--first green", "--level expert", "extra")
   with_tool(() => { expect run_command(arguments).exit_code == 2 })
 }
 
@@ -201,5 +202,45 @@ test "an unclear answer is asked for again" with scenarios {
   with_tool(() => {
     output = play(two_people, "{lopsided_game} maybe y")
     expect output.count("Show the race report?") == 2 and output.contains("Speed in")
+  })
+}
+
+test "the level is announced, and sets the computer's offer" with scenarios {
+  (option, level, letter) = each(
+    ("", "hard", "F"),
+    (" --level hard", "hard", "F"),
+    (" --level medium", "medium", "D"),
+    (" --level easy", "easy", "H"),
+  )
+  with_tool(() => {
+    output = play("--box 7{option}", "quit")
+    expect output.contains("""
+      You are Red, and the computer is Blue.
+      The computer's level is {level}. Choose easy, medium or hard with --level.
+      """)
+    expect output.contains("\nBlue offers {letter},")
+  })
+}
+
+test "the level sets where the computer places a piece, but not the hint" with scenarios {
+  (level, slot) = each(("hard", "B1"), ("medium", "B2"), ("easy", "B3"))
+  with_tool(() => {
+    output = play("--box 7 --first red --level {level}", "hint A")
+    expect output.contains("The computer would offer F,")
+    expect output.contains(advice.hint(samples.opening(7, :red)))
+    expect output.contains("Blue keeps the 120 cm slope, in {slot}.")
+  })
+}
+
+test "an easy computer still names the best pair of slots" with scenarios {
+  tease = advice.tease(samples.opening(7).after(:offer(7))) else panic("both ramps have room")
+  with_tool(() => {
+    expect play("--box 7 --level easy", "quit").contains("Blue offers H, the flat.\n{tease}\n")
+  })
+}
+
+test "two people aren't told a level" with scenarios {
+  with_tool(() => {
+    expect not play("--box 7 --blue human --level easy", "quit").contains("level")
   })
 }

@@ -3,20 +3,28 @@ import io
 import ./advice
 import ./command
 import ./commentary
-import ./computer
+import ./computer { Level }
 import ./game { Game, Move }
 import ./race { Race, Side }
 import ./report
 import ./screen
 
 pub type Builder = human | computer
-pub data Builders { red: Builder, blue: Builder }
+
+// The level is for each side that the computer plays.
+pub data Builders { red: Builder, blue: Builder, level: Level }
 
 fn Builders.is_human(self, side: Side) -> Bool {
   (if side is :red { @red } else { @blue }) is :human
 }
 
-pub table introduction(red: Builder, blue: Builder) -> Str {
+pub fn Builders.introduction(self) -> Text {
+  who = who_is_who(@red, @blue)
+  if Side.all.all(side => @is_human(side)) { return who }
+  "{who}\nThe computer's level is {@level.name}. Choose easy, medium or hard with --level."
+}
+
+table who_is_who(red: Builder, blue: Builder) -> Str {
   :human    | :computer => "You are Red, and the computer is Blue."
   :computer | :human    => "You are Blue, and the computer is Red."
   :human    | :human    => "Red and Blue share the keyboard."
@@ -81,7 +89,7 @@ fn next_move(game: Game, builders: Builders, edit input: io.Reader) -> Move {
   if builders.is_human(game.mover()) {
     ask_for_move(game, edit input)
   } else {
-    computer.best_move(game)
+    computer.move_at(builders.level, game)
   }
 }
 
