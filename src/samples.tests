@@ -1,7 +1,9 @@
 // Games for the other tests to start from.
 import random
+import ./command
 import ./deal { Deal, PieceId }
 import ./game { Game }
+import ./history { History }
 import ./race { Side, Slot }
 
 pub type Turns = Int where 0 <= it <= 8
@@ -48,4 +50,15 @@ pub fn played(seed: Int, turns: Turns) -> Game {
 pub fn opening(box: Int, first: Side = :blue) -> Game {
   var rng = random.new(box)
   Game(deal.deal(edit rng), first)
+}
+
+// Plays both builders' moves, which are written with spaces between them.
+pub fn typed(start: Game, moves: Str) -> History {
+  var history = History(start)
+  for word in moves.words() {
+    some(:play(move)) = command.parse(word) else panic("each word is a move")
+    history.play(move)
+  }
+
+  history
 }

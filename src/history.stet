@@ -1,0 +1,29 @@
+// A game, with every move that led to it.
+import ./game { Game, Move }
+
+// Move i was made in position i, and the last position is how the game stands now.
+pub type History { pub readonly positions: List<Game>, pub readonly moves: List<Move> }
+  claim @positions.size == @moves.size + 1
+  claim every game in @positions { game.pieces == @positions[0].pieces }
+  claim every at, move in @moves {
+    @positions[at].refusal(move) is none and @positions[at + 1] == @positions[at].after(move)
+  }
+
+pub fn History.new(opening: Game) -> History {
+  claim result.positions == [opening]
+
+  History { positions: [opening], moves: [] }
+}
+
+pub fn History.game(self) -> Game { @positions[@moves.size] }
+
+pub fn History.play(edit self, move: Move) {
+  require @game().refusal(move) is none
+
+  claim @moves == old @moves + [move]
+  claim @positions == old @positions + [(old self).game().after(move)]
+
+  next = @game().after(move)
+  @positions.push(next)
+  @moves.push(move)
+}

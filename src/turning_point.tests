@@ -1,0 +1,57 @@
+import random
+import ./samples
+import ./words
+
+// The turning point's position among the moves, and the moves that would have kept the win.
+fn found(history: History) -> (Int, Text)? {
+  point = try find(history)
+  (point.at, point.keepers.map(words.move).join(" "))
+}
+
+test "a turning point can be the very first placing" {
+  history = samples.typed(samples.opening(7), "C B1 J R1 A B2 G R2 D B3 H R3 E B4 F R4")
+  expect found(history) == (1, "R1 R2 R3 R4 B2 B3 B4")
+}
+
+test "a turning point can be an offer" {
+  history = samples.typed(samples.opening(1), "B R1 J R2 C R3 G R4 A B2 D B1 E B3 F B4")
+  expect found(history) == (10, "F H I")
+}
+
+test "in a dead heat, it's the later of the two builders' mistakes" {
+  start = "D R1 F R2 H R3 B R4 C B1 E B2"
+  expect found(samples.typed(samples.opening(11), "{start} I B3 J B4")) == (12, "A G")
+  expect found(samples.typed(samples.opening(11), "{start} A B4 J B3")) == (10, "I")
+}
+
+test "there's no turning point if nobody could ever win" {
+  opening = Game([:flat; 10], :red)
+  expect find(samples.typed(opening, "A R1 B R2 C R3 D R4 E B1 F B2 G B3 H B4")) is none
+}
+
+// Goes forward, and asks of every move whether its builder had a sure win before it and after it.
+fn model_find(history: History) -> TurningPoint? {
+  solver = Solver(history.game().pieces)
+  var latest: TurningPoint? = none
+  for at, move in history.moves {
+    game = history.positions[at]
+    side = game.mover()
+    if history.game().race().winner() == side { continue }
+    if solver.finds_win(game, side) and not solver.finds_win(game.after(move), side) {
+      keepers = game.moves().filter(other => solver.finds_win(game.after(other), side))
+      latest = TurningPoint { at, keepers }
+    }
+  }
+
+  latest
+}
+
+test "in random games, it's the last move by which a builder who didn't win gave up a sure win" {
+  seed = each(0..8)
+  var rng = random.new(seed), history = History(samples.played(seed, 0))
+  while not history.game().is_complete() {
+    history.play(rng.choice(history.game().moves()) else panic("an unfinished game has a move"))
+  }
+
+  expect find(history) == model_find(history)
+}
