@@ -47,6 +47,9 @@ pub fn Game.is_complete(self) -> Bool { not @red.has(none) and not @blue.has(non
 // Each turn fills one slot.
 pub spec fn Game.turns_left(self) -> Int { @red.count_of(none) + @blue.count_of(none) }
 
+// The first turn is turn 1.
+pub fn Game.turn(self) -> Int { 2 * sections - @free_slots().size + 1 }
+
 // A turn is two moves: an offer, and then a placing.
 pub spec fn Game.moves_left(self) -> Int {
   2 * @turns_left() - if @offered is none { 0 } else { 1 }

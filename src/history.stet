@@ -1,5 +1,6 @@
 // A game, with every move that led to it.
 import ./game { Game, Move }
+import ./race { Race }
 
 // Move i was made in position i, and the last position is how the game stands now.
 pub type History { pub readonly positions: List<Game>, pub readonly moves: List<Move> }
@@ -16,6 +17,8 @@ pub fn History.new(opening: Game) -> History {
 }
 
 pub fn History.game(self) -> Game { @positions[@moves.size] }
+
+pub fn History.race(self) -> Race { @game().race() }
 
 pub fn History.play(edit self, move: Move) {
   require @game().refusal(move) is none

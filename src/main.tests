@@ -1,10 +1,12 @@
 // These tests run the real main on a simulated machine.
 import server/scenarios { run_command, start_command }
 import ./commentary
+import ./history { History }
 import ./race { Race }
 import ./report
 import ./samples
 import ./track { Height, Piece }
+import ./turning_point
 import ./words
 import ./advice
 
@@ -135,15 +137,21 @@ test "each race gets its own report and verdict, and an empty answer is a yes" w
 
   with_tool(() => {
     return_game = "a b1 b b2 c b3 d r1 e r2 g r3 i r4 j"
+    first_ending = ending_of(samples.typed(samples.opening(1), "{lopsided_game} b4"))
+    second_ending = ending_of(samples.typed(samples.opening(1, :red), "{return_game} b4"))
     output = play(two_people, "{lopsided_game}\n\n\n{return_game}\n\n")
     (before, some(after)) =
       output.cut_text("Red had the last pick.") else panic("a return race is offered")
-    expect before.ends_with("{commentary.call_race(first)}\n{shown_report(first)}\n")
+    expect before.ends_with(
+      "{commentary.call_race(first)}\n{shown_report(first)}{first_ending}\n\n"
+    )
     expect after.ends_with(
-      "{commentary.call_race(second)}\n{commentary.call_match(first, second)}\n{shown_report(second)}"
+      "{commentary.call_race(second)}\n{commentary.call_match(first, second)}\n{shown_report(second)}{second_ending}\n"
     )
   })
 }
+
+fn ending_of(history: History) -> Text { report.ending(history, turning_point.find(history)) }
 
 fn shown_report(final: Race) -> Text { "\nShow the race report? (Y/n)\n\n{report.report(final)}\n" }
 
@@ -242,5 +250,36 @@ test "an easy computer still names the best pair of slots" with scenarios {
 test "two people aren't told a level" with scenarios {
   with_tool(() => {
     expect not play("--box 7 --blue human --level easy", "quit").contains("level")
+  })
+}
+
+test "the report ends with the offer that gave up a sure win" with scenarios {
+  with_tool(() => {
+    output = play("--box 7", "B1 E B3 D R4 H R3 C y")
+    expect output.contains("\nBlue wins by 0.114 s,")
+    expect output.contains("""
+      Red wins by 0.232 s.
+      Red gave up a sure win in turn 6, by offering H.
+      What would have kept it: A B C\n\n
+      """)
+  })
+}
+
+test "the report ends with the placing that gave up a sure win, even in turn 1" with scenarios {
+  with_tool(() => {
+    output = play("--box 7 --blue human --level easy", "C B1 J R1 A B2 G R2 D B3 H R3 E B4 F y")
+    expect output.contains("\nBlue wins by 0.899 s,")
+    expect output.contains("""
+      Red gave up a sure win in turn 1, by placing C in B1.
+      What would have kept it: R1 R2 R3 R4 B2 B3 B4\n\n
+      """)
+  })
+}
+
+test "a loser who never had a sure win is told so, and the match goes on" with scenarios {
+  with_tool(() => {
+    output = play("--box 7 --first red", "E B2 D B4 H R4 J y")
+    expect output.contains("\nBlue wins by 0.555 s,")
+    expect output.contains(" s.\nRed never had a sure win.\n\nBlue had the last pick. Swap jobs")
   })
 }

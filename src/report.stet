@@ -1,8 +1,10 @@
-// The report after a race: each ball's splits, and what decided it.
+// The report after a race: each ball's splits, what decided it, and the move that lost it.
 import unicode
+import ./history { History }
 import ./physics { Split }
 import ./race { Race, Side, Slot }
 import ./track { Piece, Section, launch_drop, sections }
+import ./turning_point { TurningPoint }
 import ./words
 
 // The yardstick for telling which of two pieces stands out.
@@ -10,6 +12,28 @@ const ordinary_piece: Piece = :slope(40)
 
 pub fn report(final: Race) -> Text {
   [splits_table(final, :red), splits_table(final, :blue), findings(final).join("\n")].join("\n")
+}
+
+// The report's last lines.
+pub fn ending(history: History, turning: TurningPoint?) -> Text {
+  point = turning else {
+    others = Side.all.filter(side => side != history.race().winner())
+    return others.map(side => "{side.title} never had a sure win.").join("\n")
+  }
+
+  game = history.positions[point.at]
+  deed = match history.moves[point.at] {
+    :offer(id) => "offering {words.letter(id)}"
+    :place(slot) => {
+      id = game.offered else panic("a piece is offered before it's placed")
+      "placing {words.letter(id)} in {words.slot(slot)}"
+    }
+  }
+
+  """
+    {game.mover().title} gave up a sure win in turn {game.turn()}, by {deed}.
+    What would have kept it: {point.keepers.map(words.move).join(" ")}
+    """
 }
 
 fn splits_table(final: Race, side: Side) -> Text {

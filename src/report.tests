@@ -1,5 +1,6 @@
 import ./samples
 import ./track { Ramp }
+import ./game
 
 const steep: Ramp = [:slope(120), :slope(30), :slope(10), :flat]
 const straight: Ramp = [:slope(40); sections]
@@ -127,4 +128,10 @@ test "the deciding piece is in the costliest section to swap, and is the costlie
     without_blue = lead_with(final, winner, section, red, :slope(40))
     expect if side is :red { without_red <= without_blue } else { without_blue <= without_red }
   }
+}
+
+test "in a draw with no turning point, neither builder had a sure win" {
+  opening = game.Game([:flat; 10], each(Side.all))
+  history = samples.typed(opening, "A R1 B R2 C R3 D R4 E B1 F B2 G B3 H B4")
+  expect ending(history, none) == "Red never had a sure win.\nBlue never had a sure win."
 }

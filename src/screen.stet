@@ -32,9 +32,7 @@ pub table refusal(reason: Refusal) -> Str {
 pub fn board(game: Game) -> Text {
   if game.is_complete() { return "\n=== The race ===\n{picture.ramps(game)}\n" }
 
-  turns = 2 * sections
-  turn = turns - game.free_slots().size + 1
-  "\n=== Turn {turn} of {turns} ===\n{picture.ramps(game)}\n\nIn the box, with heights in cm:\n{box(game)}"
+  "\n=== Turn {game.turn()} of {2 * sections} ===\n{picture.ramps(game)}\n\nIn the box, with heights in cm:\n{box(game)}"
 }
 
 fn box(game: Game) -> Text {

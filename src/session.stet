@@ -5,9 +5,11 @@ import ./command
 import ./commentary
 import ./computer { Level }
 import ./game { Game, Move }
-import ./race { Race, Side }
+import ./history { History }
+import ./race { Side }
 import ./report
 import ./screen
+import ./turning_point
 
 pub type Builder = human | computer
 
@@ -37,12 +39,12 @@ pub data Quit {}
 // With good play, whoever picks last nearly always wins. A return race makes the match fair.
 pub fn play_match(opening: Game, builders: Builders, edit input: io.Reader) {
   // A report is always on the race that has just been run, and a match on the two in their order.
-  claim before report.report(shown) { last play_game returned final and final == shown }
+  claim before report.report(shown) { last play_game returned final and final.race() == shown }
   claim before commentary.call_match(earlier, later) {
     play_game.calls.size == 2
-      and play_game(opening) returned earlier
+      and any play_game(start) returned played { start == opening and played.race() == earlier }
       and last play_game returned final
-      and final == later
+      and final.race() == later
   }
 
   first = play_game(opening, builders, edit input)
@@ -53,17 +55,18 @@ pub fn play_match(opening: Game, builders: Builders, edit input: io.Reader) {
   if not confirm(question, edit input) { return }
 
   second = play_game(Game(opening.pieces, favored), builders, edit input)
-  Console.print(commentary.call_match(first, second))
+  Console.print(commentary.call_match(first.race(), second.race()))
   offer_report(second, edit input)
 }
 
-fn play_game(opening: Game, builders: Builders, edit input: io.Reader) -> Race {
-  var game = opening
-  Console.print(screen.board(game))
-  while not game.is_complete() {
-    move = next_move(game, builders, edit input)
-    Console.print(screen.announcement(game, move))
-    game = game.after(move)
+fn play_game(opening: Game, builders: Builders, edit input: io.Reader) -> History {
+  var history = History(opening)
+  Console.print(screen.board(history.game()))
+  while not history.game().is_complete() {
+    move = next_move(history.game(), builders, edit input)
+    Console.print(screen.announcement(history.game(), move))
+    history.play(move)
+    game = history.game()
     if move is :place(_) {
       Console.print(screen.board(game))
     } else if not builders.is_human(game.picker) and advice.tease(game) is some(tease) {
@@ -71,13 +74,17 @@ fn play_game(opening: Game, builders: Builders, edit input: io.Reader) -> Race {
     }
   }
 
-  final = game.race()
-  Console.print(commentary.call_race(final))
-  final
+  Console.print(commentary.call_race(history.race()))
+  history
 }
 
-fn offer_report(final: Race, edit input: io.Reader) {
-  if confirm("Show the race report?", edit input) { Console.print("\n{report.report(final)}") }
+fn offer_report(history: History, edit input: io.Reader) {
+  // A player who declines the report doesn't wait for its search.
+  claim before turning_point.find(_) { last confirm returned true }
+
+  if not confirm("Show the race report?", edit input) { return }
+  point = turning_point.find(history)
+  Console.print("\n{report.report(history.race())}\n{report.ending(history, point)}")
 }
 
 // Nobody is asked where the last piece goes, since there's only one slot left.

@@ -30,9 +30,9 @@ pub fn find(history: History) -> TurningPoint? {
   require history.game().is_complete()
 
   claim if result is some(point) {
-    gives_up_win(history, point.at, history.game().race().winner())
+    gives_up_win(history, point.at, history.race().winner())
       and every later in point.at + 1..history.moves.size {
-        not gives_up_win(history, later, history.game().race().winner())
+        not gives_up_win(history, later, history.race().winner())
       }
   }
 
@@ -45,10 +45,10 @@ pub fn find(history: History) -> TurningPoint? {
 
   // With no turning point, a builder who didn't win never had a sure win, whoever was to move.
   claim if result is none {
-    every game in history.positions { only_winner_is_sure(game, history.game().race().winner()) }
+    every game in history.positions { only_winner_is_sure(game, history.race().winner()) }
   }
 
-  winner = history.game().race().winner()
+  winner = history.race().winner()
   solver = Solver(history.game().pieces)
   for at in reverse 0..history.moves.size {
     invariant every later in at..history.positions.size {

@@ -36,7 +36,7 @@ fn model_find(history: History) -> TurningPoint? {
   for at, move in history.moves {
     game = history.positions[at]
     side = game.mover()
-    if history.game().race().winner() == side { continue }
+    if history.race().winner() == side { continue }
     if solver.finds_win(game, side) and not solver.finds_win(game.after(move), side) {
       keepers = game.moves().filter(other => solver.finds_win(game.after(other), side))
       latest = TurningPoint { at, keepers }
