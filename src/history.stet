@@ -21,7 +21,7 @@ pub fn History.game(self) -> Game { @positions[@moves.size] }
 pub fn History.race(self) -> Race { @game().race() }
 
 pub fn History.play(edit self, move: Move) {
-  require @game().refusal(move) is none
+  proved require @game().refusal(move) is none
 
   claim @moves == old @moves + [move]
   claim @positions == old @positions + [(old self).game().after(move)]
@@ -29,4 +29,14 @@ pub fn History.play(edit self, move: Move) {
   next = @game().after(move)
   @positions.push(next)
   @moves.push(move)
+}
+
+// The same game, just before one of its moves.
+pub fn History.before_move(self, at: Int) -> History {
+  require 0 <= at < @moves.size
+
+  claim result.moves == @moves[..at] and result.positions == @positions[..at + 1]
+  claim result.game() == @positions[at]
+
+  History { positions: @positions[..at + 1], moves: @moves[..at] }
 }

@@ -121,6 +121,10 @@ test "quit ends the program at any question" with scenarios {
   with_tool(() => {
     expect play(two_people, "{lopsided_game} quit y").ends_with("report? (Y/n)\nGoodbye.\n")
     expect play(two_people, "{lopsided_game} n quit").ends_with("box? (Y/n)\nGoodbye.\n")
+
+    lost = "b r1 j r2 c r3 g r4 a b1 d b2 i b3 h y"
+    expect play(two_people, "{lost} quit y").ends_with("turn 5? (Y/n)\nGoodbye.\n")
+    expect play(two_people, "{lost} y quit y").ends_with("(B1 B2 B3 B4)\nGoodbye.\n")
   })
 }
 
@@ -281,5 +285,110 @@ test "a loser who never had a sure win is told so, and the match goes on" with s
     output = play("--box 7 --first red", "E B2 D B4 H R4 J y")
     expect output.contains("\nBlue wins by 0.555 s,")
     expect output.contains(" s.\nRed never had a sure win.\n\nBlue had the last pick. Swap jobs")
+  })
+}
+
+const practice = "This is practice, and doesn't count in the match."
+
+const return_question =
+  "Red had the last pick. Swap jobs for a return race with the same box? (Y/n)"
+
+test "practice starts just before the turning point, and the hints then win it" with scenarios {
+  turn_6 = samples.typed(samples.opening(7), "F B1 E B2 G B3 D B4 I R4").game()
+  with_tool(() => {
+    output = play("--box 7", "B1 E B3 D R4 H R3 C y y A hint R2 hint B")
+    (_, some(retry)) =
+      output.cut_text("kept it: A B C\n\nTry again from turn 6? (Y/n)\n") else panic("it's offered")
+    expect retry.starts_with(
+      "{practice}\n{screen.board(turn_6)}\nRed, which piece do you offer? (A B C H J)\n"
+    )
+    expect retry.contains("Blue gives Red the 120 cm slope, in R3.")
+    expect retry.contains("would choose R2.") and retry.contains("would offer B,")
+    expect retry.contains("\nRed wins by 0.163 s,")
+  })
+}
+
+test "a no to the report or to the retry leads on to the return race" with scenarios {
+  (answers, question) =
+    each(("n", "Show the race report?"), ("y maybe n", "Try again from turn 6?"))
+  with_tool(() => {
+    output = play("--box 7", "B1 E B3 D R4 H R3 C {answers}")
+    expect output.ends_with("{question} (Y/n)\n\n{return_question}\nGoodbye.\n")
+    expect not output.contains(practice)
+  })
+}
+
+test "practice can be retried, and changes nothing in the match" with scenarios {
+  counted = "B R1 J R2 C R3 G R4 A B1 D B2 I B3 H"
+  return_game = "B R1 J R2 A R3 C R4 E B1 G B2 F B3 D"
+  with_tool(() => {
+    output = play(two_people, "{counted} y y B2 D B1 E B3 F y y H B1 E B3 I n y {return_game}")
+    [game, retry, rest] = output.split_text(practice).list() else panic("there are two retries")
+    expect game.ends_with("""
+      Red gave up a sure win in turn 5, by placing A in B1.
+      What would have kept it: B2 B3 B4
+
+      Try again from turn 5? (Y/n)\n
+      """)
+    expect first_question(retry) == "Red, where does A go? (B1 B2 B3 B4)"
+    expect retry.contains("\nBlue wins by 0.073 s,")
+    expect retry.ends_with("""
+      Red gave up a sure win in turn 6, by offering D.
+      What would have kept it: F H I
+
+      Try again from turn 6? (Y/n)\n
+      """)
+    expect first_question(rest) == "Red, which piece do you offer? (D E F H I)"
+    expect rest.contains("\nRed wins by 0.194 s,")
+    expect rest.contains("Show the race report? (Y/n)\n\n{return_question}\n")
+    expect rest.contains("""
+      First race:  Blue wins by 0.099469 s, in 1.659 s.
+      Return race: Red wins by 0.098875 s, in 1.798 s.
+      Blue takes the match!
+      """)
+  })
+}
+
+fn first_question(output: Str) -> Text {
+  output.lines().first_where(line => line.contains("?")) else panic("something is asked")
+}
+
+test "the turning point of a practice can be a move that was carried over" with scenarios {
+  with_tool(() => {
+    output = play("--box 11 --blue human", "D R1 F R2 H R3 B R4 C B1 E B2 I B3 J y y A B4 J y y")
+    [game, retry, rest] = output.split_text(practice).list() else panic("there are two retries")
+    expect game.contains("\nIt's a dead heat")
+    expect game.contains(
+      "\nBlue gave up a sure win in turn 7, by offering I.\nWhat would have kept it: A G\n"
+    )
+    expect retry.contains("\nBlue wins by 0.028 s,")
+    expect retry.ends_with("""
+      Red gave up a sure win in turn 6, by offering E.
+      What would have kept it: I
+
+      Try again from turn 6? (Y/n)\n
+      """)
+    expect first_question(rest) == "Red, which piece do you offer? (A E G I J)"
+  })
+}
+
+test "after the return race's practice, the program ends with the match as it was" with scenarios {
+  return_game = "B R1 J R2 C R3 G R4 A B2 D B1 E B3 F"
+  with_tool(() => {
+    output =
+      play("{two_people} --first red", "{lopsided_game} n y {return_game} y\n\nH B1 E B3 I n y")
+    (before, some(retry)) = output.cut_text(practice) else panic("an empty answer is a yes")
+    expect before.count("=== The match ===") == 1 and not retry.contains("match")
+    expect retry.contains("\nRed wins by 0.194 s,")
+    expect retry.ends_with("!\n\nShow the race report? (Y/n)\n")
+  })
+}
+
+test "nobody is asked to retry the computer's mistake" with scenarios {
+  with_tool(() => {
+    typed = "r1 r2 r3 r4 b1 b2 b3 b4 a b c d e f g h i j ".repeat(8) + "y"
+    output = play("--box 1 --level easy", typed)
+    expect output.contains("\nBlue gave up a sure win in turn 6, by placing E in B2.\n")
+    expect not output.contains("Try again") and output.ends_with("{return_question}\nGoodbye.\n")
   })
 }

@@ -38,8 +38,9 @@ pub data Quit {}
 
 // With good play, whoever picks last nearly always wins. A return race makes the match fair.
 pub fn play_match(opening: Game, builders: Builders, edit input: io.Reader) {
-  // A report is always on the race that has just been run, and a match on the two in their order.
-  claim before report.report(shown) { last play_game returned final and final.race() == shown }
+  // A report is always on the race that has just been run, and a match on the two that count, in
+  // their order.
+  claim before report.report(shown) { last play_out returned final and final.race() == shown }
   claim before commentary.call_match(earlier, later) {
     play_game.calls.size == 2
       and any play_game(start) returned played { start == opening and played.race() == earlier }
@@ -48,7 +49,7 @@ pub fn play_match(opening: Game, builders: Builders, edit input: io.Reader) {
   }
 
   first = play_game(opening, builders, edit input)
-  offer_report(first, edit input)
+  look_back(first, builders, edit input)
 
   favored = opening.picker.other()
   question = "{favored.title} had the last pick. Swap jobs for a return race with the same box?"
@@ -56,11 +57,21 @@ pub fn play_match(opening: Game, builders: Builders, edit input: io.Reader) {
 
   second = play_game(Game(opening.pieces, favored), builders, edit input)
   Console.print(commentary.call_match(first.race(), second.race()))
-  offer_report(second, edit input)
+  look_back(second, builders, edit input)
 }
 
+// Plays a game that counts in the match.
 fn play_game(opening: Game, builders: Builders, edit input: io.Reader) -> History {
-  var history = History(opening)
+  // No practice is part of it.
+  claim if succeeds {
+    play_out.calls.size == 1 and play_out(History(opening)) returned result
+  }
+
+  play_out(History(opening), builders, edit input)
+}
+
+// Plays on from where the game stands, and runs its race.
+fn play_out(take history: History, builders: Builders, edit input: io.Reader) -> History {
   Console.print(screen.board(history.game()))
   while not history.game().is_complete() {
     move = next_move(history.game(), builders, edit input)
@@ -78,13 +89,24 @@ fn play_game(opening: Game, builders: Builders, edit input: io.Reader) -> Histor
   history
 }
 
-fn offer_report(history: History, edit input: io.Reader) {
+// Offers a game's report, and then practice from its turning point, for as long as the player
+// likes.
+fn look_back(counted: History, builders: Builders, edit input: io.Reader) {
   // A player who declines the report doesn't wait for its search.
   claim before turning_point.find(_) { last confirm returned true }
 
-  if not confirm("Show the race report?", edit input) { return }
-  point = turning_point.find(history)
-  Console.print("\n{report.report(history.race())}\n{report.ending(history, point)}")
+  var history = counted
+  while confirm("Show the race report?", edit input) {
+    turning = turning_point.find(history)
+    Console.print("\n{report.report(history.race())}\n{report.ending(history, turning)}")
+    point = turning else return
+    game = history.positions[point.at]
+    if not builders.is_human(game.mover()) { return }
+    if not confirm("Try again from turn {game.turn()}?", edit input) { return }
+
+    Console.print("This is practice, and doesn't count in the match.")
+    history = play_out(history.before_move(point.at), builders, edit input)
+  }
 }
 
 // Nobody is asked where the last piece goes, since there's only one slot left.

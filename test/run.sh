@@ -17,6 +17,19 @@ for box in 0 1 2 3 4 5 9223372036854775807 -9223372036854775808; do
   grep -q '^Return race: ' out
 done
 
+# When it plays itself badly, both reports say who gave up a sure win, but nobody is asked to retry.
+for box in 0 1 7 11; do
+  printf 'y\ny\ny\n' | "$PROGRAM" --red computer --level easy --box "$box" > out
+  ending='^What would have kept it: .|never had a sure win\.$'
+  grep -B 2 'had the last pick' out | head -n 1 | grep -Eq "$ending"
+  tail -n 1 out | grep -Eq "$ending"
+  test "$(grep -c 'Try again' out)" = 0
+done
+
+# A report takes at most three seconds, even when its search goes back to the first turn.
+printf '%s\n' c b1 j r1 a b2 g r2 d b3 h r3 e b4 f y | timeout 3 "$PROGRAM" --box 7 --blue human > out
+grep -q '^Red gave up a sure win in turn 1,' out
+
 # Input that can't be read, here a folder, is an error and not a goodbye.
 code=0
 "$PROGRAM" --box 1 < . > out 2> errors || code=$?
