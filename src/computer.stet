@@ -127,9 +127,46 @@ fn best_placement(game: Game) -> Placement {
   best_of(choices(game), game) else panic("an unfinished game has a free slot")
 }
 
+// Whether the mover does at least as well by one move as by another, by the measure for this turn.
+spec fn is_as_good(game: Game, move: Move, other: Move) -> Bool {
+  if game.refusal(move) is not none or game.refusal(other) is not none { return false }
+  if game.turns_left() <= 4 { return endgame.is_as_good(game, move, other) }
+
+  match (move, other) {
+    (:offer(id), :offer(other_id)) => every amount: Int {
+      if leaves(game, id, amount) { leaves(game, other_id, amount) }
+    }
+    (:place(slot), :place(other_slot)) => net_wins(game, slot) >= net_wins(game, other_slot)
+    else => false
+  }
+}
+
+spec fn is_merit(game: Game, move: Move, value: (Int, Lead)) -> Bool {
+  if game.refusal(move) is not none { return false }
+  if game.turns_left() <= 4 {
+    return value.0 == 0 and endgame.is_most(game.after(move), game.mover(), value.1)
+  }
+
+  match move {
+    :offer(id) => every amount: Int { leaves(game, id, amount) == (amount <= -value.0) }
+    :place(slot) => value.0 == net_wins(game, slot)
+  }
+}
+
+proof fn more_merit_is_as_good(game: Game, better: Rated, worse: Rated) {
+  require is_merit(game, better.move, better.merit), is_merit(game, worse.move, worse.merit)
+  require better.merit >= worse.merit
+  claim is_as_good(game, better.move, worse.move)
+}
+
+data Rated { move: Move, merit: (Int, Lead) }
+
 // What a move is worth to the mover. An offer is judged by the placer's better choice. In the last
 // turns no races are counted, and only the lead that can be forced matters.
 fn merit(game: Game, move: Move) -> (Int, Lead) {
+  proved require game.refusal(move) is none
+  claim is_merit(game, move, result)
+
   if is_endgame(game) { return (0, endgame.lead_after(game, move)) }
 
   outlook = match move {
@@ -143,21 +180,54 @@ fn merit(game: Game, move: Move) -> (Int, Lead) {
 // The allowed moves, in the order that settles a tie. That's the prompt's order, except that before
 // the last turns, keeping a piece comes before giving it.
 fn candidates(game: Game) -> List<Move> {
+  claim is_permutation(result, game.moves())
+
   if is_endgame(game) { return game.moves() }
   game.moves().sorted_by(move => move is :place(slot) and slot.side != game.mover())
 }
 
 // All the allowed moves, best first.
 fn ranking(game: Game) -> List<Move> {
-  var rated = candidates(game).map(move => (merit(game, move), move))
-  rated.sort_with((a, b) => a.0 > b.0)
-  rated.map(((_, move)) => move)
+  proved require not game.is_complete()
+  claim result.size == game.moves().size
+  claim every move: Move { result.has(move) == (game.refusal(move) is none) }
+  claim every lower in 0..result.size {
+    every higher in 0..=lower { is_as_good(game, result[higher], result[lower]) }
+  }
+
+  moves = candidates(game)
+  prove every move: Move { moves.has(move) == (game.refusal(move) is none) }
+  var rated = moves.map(move => Rated { move, merit: merit(game, move) })
+  prove every entry in rated { is_merit(game, entry.move, entry.merit) }
+  rated.sort_with((a, b) => a.merit > b.merit)
+  prove every entry in rated { is_merit(game, entry.move, entry.merit) }
+  prove every lower in 0..rated.size {
+    every higher in 0..=lower { is_as_good(game, rated[higher].move, rated[lower].move) }
+  } by {
+    more_merit_is_as_good(game, rated[higher], rated[lower])
+  }
+
+  rated.map(entry => entry.move)
 }
 
 pub fn move_at(level: Level, game: Game) -> Move {
   require not game.is_complete()
 
   claim game.refusal(result) is none
+  claim result
+    == ranking(game)[
+      match level {
+        :easy => (game.moves().size - 1) / 2
+        :medium => (game.moves().size - 1) / 4
+        :hard => 0
+      }
+    ]
+
+  claim if level is :hard {
+    every other: Move {
+      if game.refusal(other) is none { is_as_good(game, result, other) }
+    }
+  }
 
   ranked = ranking(game)
   ranked[level.passes_over(ranked.size)]

@@ -21,8 +21,17 @@ pub spec fn can_force(game: Game, side: Side, lead: Lead) -> Bool {
 }
 
 // Whether the side can force this lead, and no greater one.
-spec fn is_most(game: Game, side: Side, most: Lead) -> Bool {
+pub spec fn is_most(game: Game, side: Side, most: Lead) -> Bool {
   every lead: Lead { can_force(game, side, lead) == (lead <= most) }
+}
+
+// Whether every lead that the mover could force after `other`, it can force after `move`.
+pub spec fn is_as_good(game: Game, move: Move, other: Move) -> Bool {
+  game.refusal(move) is none and game.refusal(other) is none and every lead: Lead {
+    if can_force(game.after(other), game.mover(), lead) {
+      can_force(game.after(move), game.mover(), lead)
+    }
+  }
 }
 
 // Whether the move gives up nothing: every lead that the mover could force, it still can.
