@@ -20,6 +20,12 @@ pub fn History.game(self) -> Game { @positions[@moves.size] }
 
 pub fn History.race(self) -> Race { @game().race() }
 
+pub spec fn History.continues(self, earlier: History) -> Bool {
+  earlier.moves.size <= @moves.size
+    and @moves[..earlier.moves.size] == earlier.moves
+    and @positions[..earlier.positions.size] == earlier.positions
+}
+
 pub fn History.play(edit self, move: Move) {
   proved require @game().refusal(move) is none
 

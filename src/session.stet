@@ -38,9 +38,16 @@ pub data Quit {}
 
 // With good play, whoever picks last nearly always wins. A return race makes the match fair.
 pub fn play_match(opening: Game, builders: Builders, edit input: io.Reader) {
-  // A report is always on the race that has just been run, and a match on the two that count, in
-  // their order.
-  claim before report.report(shown) { last play_out returned final and final.race() == shown }
+  // Every report is one of `look_back`'s, which starts from the race that has just been run.
+  claim never uses report.report except [look_back]
+  claim never uses play_out except [play_game, look_back]
+  claim before look_back(counted) {
+    play_game.calls.size == look_back.calls.size + 1
+      and last play_game returned final
+      and final == counted
+  }
+
+  // A match is called on the two races that count, in their order, whatever was practiced.
   claim before commentary.call_match(earlier, later) {
     play_game.calls.size == 2
       and any play_game(start) returned played { start == opening and played.race() == earlier }
@@ -72,8 +79,13 @@ fn play_game(opening: Game, builders: Builders, edit input: io.Reader) -> Histor
 
 // Plays on from where the game stands, and runs its race.
 fn play_out(take history: History, builders: Builders, edit input: io.Reader) -> History {
+  // The moves that it's given are carried over.
+  claim if succeeds { result.continues(old history) }
+
   Console.print(screen.board(history.game()))
   while not history.game().is_complete() {
+    invariant history.continues(old history)
+
     move = next_move(history.game(), builders, edit input)
     Console.print(screen.announcement(history.game(), move))
     history.play(move)
@@ -89,14 +101,34 @@ fn play_out(take history: History, builders: Builders, edit input: io.Reader) ->
   history
 }
 
+spec fn latest(counted: History) -> History {
+  if last play_out returned practice { practice } else { counted }
+}
+
 // Offers a game's report, and then practice from its turning point, for as long as the player
 // likes.
 fn look_back(counted: History, builders: Builders, edit input: io.Reader) {
   // A player who declines the report doesn't wait for its search.
   claim before turning_point.find(_) { last confirm returned true }
 
+  // A report, and its turning point, are those of the latest game.
+  claim before report.report(shown) { shown == latest(counted).race() }
+  claim before report.ending(shown, turning) {
+    shown == latest(counted) and turning == turning_point.find(shown)
+  }
+
+  // Practice has the same builders and level, and starts just before a person's turning point.
+  claim before play_out(start, players) {
+    players == builders
+      and turning_point.find(latest(counted)) is some(point)
+      and start == latest(counted).before_move(point.at)
+      and builders.is_human(start.game().mover())
+  }
+
   var history = counted
   while confirm("Show the race report?", edit input) {
+    invariant history == latest(counted)
+
     turning = turning_point.find(history)
     Console.print("\n{report.report(history.race())}\n{report.ending(history, turning)}")
     point = turning else return
