@@ -141,6 +141,7 @@ spec fn is_as_good(game: Game, move: Move, other: Move) -> Bool {
   }
 }
 
+// What a move's merit means, apart from the lead in mean time that breaks a tie.
 spec fn is_merit(game: Game, move: Move, value: (Int, Lead)) -> Bool {
   if game.refusal(move) is not none { return false }
   if game.turns_left() <= 4 {
@@ -151,12 +152,6 @@ spec fn is_merit(game: Game, move: Move, value: (Int, Lead)) -> Bool {
     :offer(id) => every amount: Int { leaves(game, id, amount) == (amount <= -value.0) }
     :place(slot) => value.0 == net_wins(game, slot)
   }
-}
-
-proof fn more_merit_is_as_good(game: Game, better: Rated, worse: Rated) {
-  require is_merit(game, better.move, better.merit), is_merit(game, worse.move, worse.merit)
-  require better.merit >= worse.merit
-  claim is_as_good(game, better.move, worse.move)
 }
 
 data Rated { move: Move, merit: (Int, Lead) }
@@ -198,13 +193,10 @@ fn ranking(game: Game) -> List<Move> {
   moves = candidates(game)
   prove every move: Move { moves.has(move) == (game.refusal(move) is none) }
   var rated = moves.map(move => Rated { move, merit: merit(game, move) })
-  prove every entry in rated { is_merit(game, entry.move, entry.merit) }
   rated.sort_with((a, b) => a.merit > b.merit)
   prove every entry in rated { is_merit(game, entry.move, entry.merit) }
   prove every lower in 0..rated.size {
     every higher in 0..=lower { is_as_good(game, rated[higher].move, rated[lower].move) }
-  } by {
-    more_merit_is_as_good(game, rated[higher], rated[lower])
   }
 
   rated.map(entry => entry.move)

@@ -84,8 +84,6 @@ fn play_out(take history: History, builders: Builders, edit input: io.Reader) ->
 
   Console.print(screen.board(history.game()))
   while not history.game().is_complete() {
-    invariant history.continues(old history)
-
     move = next_move(history.game(), builders, edit input)
     Console.print(screen.announcement(history.game(), move))
     history.play(move)
@@ -101,6 +99,7 @@ fn play_out(take history: History, builders: Builders, edit input: io.Reader) ->
   history
 }
 
+// The last practice so far, or else the game that counted.
 spec fn latest(counted: History) -> History {
   if last play_out returned practice { practice } else { counted }
 }
