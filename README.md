@@ -7,12 +7,14 @@ one on a shorter, straighter ramp, and the race report shows why, with each sect
 deciding piece.
 
 The computer times every way to complete the ramps, and offers the piece that's most awkward for
-you, whether you keep it or give it back. In the last four turns it plays perfectly.
+you, whether you keep it or give it back. In the last four turns it plays perfectly, unless you choose an
+easier level.
 
 ## Playing
 
     stet build
     tmp/main                      # you are Red, against the computer
+    tmp/main --level easy         # against a computer that makes mistakes
     tmp/main --blue human         # two people at one keyboard
     tmp/main --red computer       # watch the computer play itself
     tmp/main --box 7 --first red  # choose the box, and who picks first
@@ -23,13 +25,37 @@ computer's estimates, and there are also `board`, `help` and `quit`.
 With good play, whoever picks last nearly always wins. That's you at first. Afterward you can swap
 jobs for a return race with the same box, and the wider win takes the match.
 
+## Learning to win
+
+**Levels.** `--level` is `easy`, `medium` or `hard`, for each side that the computer plays. A move
+is one offer or placing, and the computer ranks all its n allowed moves, best first. At `hard`, the
+default, it plays the best. At `medium` it passes over the best (n − 1) / 4, and at `easy` the best
+(n − 1) / 2, rounded down, and plays the next. Hints, and the two slots that it names with an offer,
+stay at full strength.
+
+**The turning point.** You have a *sure win* when you can win this race whatever the other builder
+does. A draw isn't a win, and the margin doesn't matter. Every race report ends with the last move
+by which a builder who didn't win gave up a sure win, and all the moves that would have kept it:
+
+    Red gave up a sure win in turn 6, by offering H.
+    What would have kept it: A B C
+
+If there was no such move, it has a line like `Red never had a sure win.` for each builder who
+didn't win. The search is exact from the first move on, and only runs if you ask for the report.
+
+**Practice.** If the turning point was a person's move, you're then asked
+`Try again from turn 6? (Y/n)`. A yes takes the game back to just before that move, with the same
+builders and level. It's played, raced and reported like any game, but doesn't count in the match.
+Its own turning point may be one of the moves carried over, and you can retry as often as you like.
+Then the match goes on from where it was, or the program ends if that was the return race.
+
 ## What's proved
 
 **Building**
 - No piece is on the ramps twice, and a placed piece is never moved or replaced.
 - The builder who didn't offer a piece places it, and then picks the next. Any unused piece may be
-  offered and any free slot chosen. A move that's accepted from a player, or chosen by the computer,
-  is one that the rules allow.
+  offered and any free slot chosen. A move that's accepted from a player, or chosen by the computer
+  at any level, is one that the rules allow.
 - Both ramps race with all four sections, each holding the piece that was put there.
 
 **Racing**
@@ -47,23 +73,38 @@ jobs for a return race with the same box, and the wider win takes the match.
 - Its forecasts use the final race's own timing. A forecast counts each possible final race once,
   and gives it to the side that would really win it. Its mean time and its warning of a stall come
   from the real run down each completion of that ramp.
-- In the first four turns it plays by those counts. It places a piece where its wins less its losses
-  are greatest, and offers the piece whose best slot gives the placer least.
+- At `hard`, in the first four turns it plays by those counts. It places a piece where its wins less
+  its losses are greatest, and offers the piece whose best slot gives the placer least.
 - The pair of choices has a slot on each ramp that isn't full, with the forecast for that slot. In
   the first four turns, it's that ramp's best slot by wins less losses.
-- In the last four turns it plays perfectly: any margin that it could force before its move, it can
-  still force afterward. So it wins as widely, or loses as narrowly, as can be guaranteed.
+- At `hard`, in the last four turns it plays perfectly: any margin that it could force before its
+  move, it can still force afterward. So it wins as widely, or loses as narrowly, as can be
+  guaranteed.
+- Its ranking has every allowed move and no other, and by those same measures, no move is ranked
+  above a better one. Each level plays the move at its own place in that ranking.
+
+**The turning point and practice**
+- The turning point is the last move by which a builder who didn't win gave up a sure win, judged
+  over every way to play on, by the real race's timing.
+- Each move in its list keeps the sure win, and no other move there does.
+- If there's no turning point, a builder who didn't win had no sure win at any time in the game.
+- Practice starts just before the latest game's turning point, and only if that was a person's move.
+  It has the same builders and level, and keeps the earlier moves.
+- A match is called on its two counted races, whatever was practiced.
 
 These proofs are about calls that return. Timing a ball is also proved never to crash or hang, but
-the computer's searches and the printing aren't.
+the searches and the printing aren't.
 
 ## What's only tested
 
 - The physics. Times are compared with a step-by-step model and with Newton's laws, to two
   microseconds a section, and speeds and track lengths with Newton's laws.
 - That a ramp's mean time over its own completions is also its mean over all the possible races.
-- How the computer breaks a tie in the first four turns, and that the pair of choices has each
-  ramp's best slot in the last four.
+- How the computer breaks a tie in its ranking, and that the pair of choices has each ramp's best
+  slot in the last four turns.
+- That `--level` reaches the computer's moves, and not the hints or the pair of choices.
+- The order of a turning point's list, when a retry is offered, and that a report takes under three
+  seconds.
 - The deal, the deciding piece, and where the winner took the lead.
 - Reading what's typed, the loop that joins the moves into a game, and all that's printed. One test
   plays random games through the whole program, and checks that the race and its report are for the
