@@ -1,7 +1,8 @@
 # Notes
 
 ## Open questions
-None.
+- Does a ball finish if a rise in the last slot ends exactly level with the start? It would come to
+  rest on the finish line. For now it stalls, as it does on a hump's crest at that height.
 
 ## Rules that must always hold
 1. No piece is used twice, and a piece stays where it was put.
@@ -14,14 +15,21 @@ None.
 7. A turning point is true: each move that's listed keeps a sure win, no other move there does, and
    "never had a sure win" means never. A sure win holds against any play, and a draw isn't a win.
 8. Practice never changes a counted race, or who takes the match.
+9. A rise is timed by the same physics as the other pieces, in the race and in all that the computer
+   works out.
+10. Without `--rise`, nothing that a game plays or prints is affected by there being such a piece.
 
 ## Other rules
 - A box holds six different slopes, two flats and two different humps, so two pieces are left over.
+  `--rise N` makes H, the second flat, a rise of 1 to 100 cm, and leaves the other nine as they are.
 - Each ramp has a fixed launch, 50 cm wide and 30 cm deep, and then four sections, each 1 m wide.
   The ramps may end at different heights.
 - The ball is solid, rolls without slipping, loses no energy and never leaves the track.
-- A hump whose crest is level with the start, or higher, stalls the ball. Only the 35 cm hump can do
-  that, and about one box in six has it.
+- A hump or a rise whose top is level with the start, or higher, stalls the ball, and the commentary
+  says `stalls on a hump` or `stalls on a rise`. Without a rise, only the 35 cm hump can do that,
+  and about one box in six has it. After a rise, any hump may.
+- A ramp with a rise is drawn at its true height, in extra rows if it goes above the start. The ball
+  stays at the top of the launch. On a ramp with no rise, a crest that reaches the start is a `^`.
 - Each straight stretch is timed to the microsecond, and the totals decide a race, even where exact
   physics would just reverse it. A dead heat is a draw, and so are two stalls.
 - A lead counts only where a section ends.
@@ -39,9 +47,10 @@ None.
   `easy`, both rounded down, and none at `hard`. Hints and the pair of choices ignore the level.
 - A hint counts all completions as equally likely. In the last four turns its advice comes from the
   exact search, and so may go against its own figures.
-- The deciding piece is the hump that stalled the loser, if one did. Otherwise, of the sections
-  where the ramps differ, it's in the one where swapping their pieces would cost the winner most. Of
-  those two, it's the one whose replacement by a 40 cm slope would cost the winner more.
+- If the loser stalled, the deciding piece is the hump or rise that it stalled on, even a hump that
+  it would have cleared but for an earlier rise. Otherwise, of the sections where the ramps differ,
+  it's in the one where swapping their pieces would cost the winner most. Of those two, it's the one
+  whose replacement by a 40 cm slope would cost the winner more.
 - A report ends with the turning point: the last move by which a builder who didn't win gave up a
   sure win. It takes at most three seconds, and is only worked out if it's asked for.
 - A turning point can be retried if it was a person's move, and only after its report. In practice,
