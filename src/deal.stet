@@ -31,8 +31,8 @@ test "a box has six different slopes, two flats and two different humps" (seed: 
   expect pieces.count(piece => piece is :slope(_)) == 6
   expect pieces.count(piece => piece is :hump(_)) == 2
   expect Set.of(pieces).size == 9
-  expect pieces.count(piece => piece.rise() >= track.launch_drop) <= 1
-  expect pieces.all(piece => piece.rise() < track.launch_drop or piece == :hump(35))
+  expect pieces.count(piece => piece.climb() >= track.launch_drop) <= 1
+  expect pieces.all(piece => piece.climb() < track.launch_drop or piece == :hump(35))
 }
 
 test "about one box in six has the tall hump" {

@@ -53,13 +53,13 @@ pub spec fn piece_time(piece: Piece, depth: Int) -> Int {
 const out_of_reach = 1000
 
 pub proof fn every_piece_takes_time(piece: Piece, depth: Int) {
-  require piece.rise() < depth and depth + piece.descent() <= out_of_reach
+  require piece.climb() < depth and depth + piece.descent() <= out_of_reach
   claim piece_time(piece, depth) > 0
 
   every_straight_takes_time(section_width, depth, depth + piece.descent())
 
   // A hump is two of these halves.
-  every_straight_takes_time(section_width / 2, depth - piece.rise(), depth)
+  every_straight_takes_time(section_width / 2, depth - piece.climb(), depth)
 }
 
 proof fn every_straight_takes_time(width: Int, from: Int, to: Int) {

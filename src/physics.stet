@@ -59,7 +59,7 @@ fn Split.after_straight(self, width: Int, descent: Int) -> Split {
 // Returns none if the ball can't get over the piece. It would come to rest on a crest that's level
 // with the start, so that stops it too.
 fn Split.after_piece(self, piece: Piece) -> Split? {
-  claim if @depth > 0 { (result is none) == (piece.rise() >= @depth) }
+  claim if @depth > 0 { (result is none) == (piece.climb() >= @depth) }
   claim if result is some(exit) { exit.depth == @depth + piece.descent() }
   claim if result is some(exit) { exit.time == @time + gravity.piece_time(piece, @depth) }
 
@@ -82,7 +82,7 @@ spec fn track_depth(ramp: Ramp, passed: Int) -> Int {
 
 // Whether all of a section lies below the start.
 spec fn is_below_start(ramp: Ramp, section: Section) -> Bool {
-  ramp[section].rise() < track_depth(ramp, section)
+  ramp[section].climb() < track_depth(ramp, section)
 }
 
 pub fn roll(ramp: Ramp) -> Run {

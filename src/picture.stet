@@ -51,7 +51,7 @@ fn piece_outline(piece: Piece, top: Int, columns: Int) -> List<Point> {
   List.filled_by(columns, column => {
     from_edge = min(column, columns - 1 - column)
     fall = piece.descent() * (2 * column + 1) / (2 * columns)
-    climb = piece.rise() * from_edge / (columns / 2 - 1)
+    climb = piece.climb() * from_edge / (columns / 2 - 1)
     Point { depth: top + fall - climb, is_built: true }
   })
 }

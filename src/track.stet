@@ -26,7 +26,7 @@ pub fn Piece.descent(self) -> Int {
 }
 
 // How far the piece's highest point is above its beginning.
-pub fn Piece.rise(self) -> Int {
+pub fn Piece.climb(self) -> Int {
   match self {
     :hump(height) => height
     :flat | :slope(_) => 0
