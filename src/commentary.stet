@@ -9,6 +9,7 @@ table action(piece: Piece) -> Str {
   :slope(_)       => "plunges"
   :flat           => "coasts"
   :hump(_)        => "crests a hump"
+  :rise(_)        => "heads uphill"
 }
 
 pub fn call_race(final: Race) -> Text {
@@ -25,10 +26,12 @@ pub fn call_race(final: Race) -> Text {
 
 // Returns none if the ball never reaches the section.
 fn event(final: Race, side: Side, section: Section) -> Text? {
+  piece = final.ramp(side)[section]
   match final.run(side).outcome {
     :stalled(at) if at < section => none
-    :stalled(at) if at == section => "{side.title} stalls on a hump"
-    :stalled(_) | :finished(_) => "{side.title} {action(final.ramp(side)[section])}"
+    :stalled(at) if at == section =>
+      "{side.title} stalls on a {if piece is :rise(_) { "rise" } else { "hump" }}"
+    :stalled(_) | :finished(_) => "{side.title} {action(piece)}"
   }
 }
 

@@ -33,6 +33,18 @@ test "a stalled ball drops out of the commentary" {
     """
 }
 
+test "a ball heads uphill on a rise, and a stall names the kind of piece that it's on" {
+  final = Race { red: [:rise(20), :hump(10), :flat, :flat], blue: [:flat, :flat, :rise(30), :flat] }
+
+  expect call_race(final) == """
+    3, 2, 1, go!
+      1. Red heads uphill and Blue coasts. Blue is 0.143 s ahead.
+      2. Red stalls on a hump and Blue coasts.
+      3. Blue stalls on a rise.
+    Neither ball finishes, so it's a draw!
+    """
+}
+
 test "both kinds of draw" {
   expect call_race(Race { red: straight, blue: straight })
     .ends_with("They're level.\nIt's a dead heat at 1.765 s!")

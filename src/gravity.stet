@@ -46,6 +46,8 @@ pub spec fn piece_time(piece: Piece, depth: Int) -> Int {
     :slope(height) => straight_time(section_width, depth, depth + height)
     :flat => straight_time(section_width, depth, depth)
     :hump(height) => 2 * straight_time(section_width / 2, depth - height, depth)
+    // Going up takes as long as coming down the same stretch.
+    :rise(height) => straight_time(section_width, depth - height, depth)
   }
 }
 

@@ -8,7 +8,7 @@ import ./track { Piece, Ramp, Section, launch_drop, launch_width, section_width,
 pub const million = 1_000_000
 pub const micrometers_per_cm = 10_000
 
-// A finish holds the time. A ball that stalls rolls back from the hump in that section.
+// A finish holds the time. A ball that stalls rolls back from the hump or rise in that section.
 pub type Outcome = finished(Int) | stalled(Section)
 
 pub fn Outcome.time(self) -> Int? {
@@ -56,7 +56,7 @@ fn Split.after_straight(self, width: Int, descent: Int) -> Split {
   Split { depth, distance: @distance + length, time: @time + elapsed }
 }
 
-// Returns none if the ball can't get over the piece. It would come to rest on a crest that's level
+// Returns none if the ball can't get over the piece. It would come to rest on a top that's level
 // with the start, so that stops it too.
 fn Split.after_piece(self, piece: Piece) -> Split? {
   claim if @depth > 0 { (result is none) == (piece.climb() >= @depth) }
@@ -64,8 +64,8 @@ fn Split.after_piece(self, piece: Piece) -> Split? {
   claim if result is some(exit) { exit.time == @time + gravity.piece_time(piece, @depth) }
 
   match piece {
-    :slope(_) | :flat => @after_straight(section_width, piece.descent())
-    :hump(height) if height >= @depth => none
+    :hump(height) | :rise(height) if height >= @depth => none
+    :slope(_) | :flat | :rise(_) => @after_straight(section_width, piece.descent())
     :hump(height) => {
       crest = @after_straight(section_width / 2, -height)
       crest.after_straight(section_width / 2, height)

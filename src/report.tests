@@ -16,6 +16,23 @@ test "a stall is put down to its hump" {
     """)
 }
 
+test "a stall on a rise is put down to the rise" {
+  text = report(Race { red: straight, blue: [:slope(20), :rise(60), :flat, :flat] })
+  expect text.ends_with("""
+    B2      rise 60       -  2.65 m/s    stalled
+
+    The deciding piece was the 60 cm rise in B2.
+    The ball had dropped only 50 cm, so it climbed that far and rolled back.
+    """)
+}
+
+test "a stall on a hump after a rise is put down to the hump, with the drop that was left" {
+  expect findings(Race { red: [:rise(20), :hump(15), :flat, :flat], blue: straight }) == [
+    "The deciding piece was the 15 cm hump in R2.",
+    "The ball had dropped only 10 cm, so it climbed that far and rolled back.",
+  ]
+}
+
 test "the loser's bad piece can decide, but a piece that both have can't" {
   final = Race { red: [:flat, :slope(30), :flat, :flat], blue: [:flat, :hump(25), :flat, :flat] }
   expect deciding_slot(final, :red) == Slot { side: :blue, section: 1 }

@@ -12,23 +12,25 @@ pub const max_height = 150
 pub type Section = Int where 0 <= it < sections
 pub type Height = Int where 1 <= it <= max_height
 
-// A slope runs straight down. A hump runs straight up to its middle, and as far down again.
-pub type Piece = slope(Height) | flat | hump(Height)
+// A slope runs straight down, and a rise straight up. A hump runs straight up to its middle, and as
+// far down again.
+pub type Piece = slope(Height) | flat | hump(Height) | rise(Height)
 
 pub type Ramp = [Piece; sections]
 
-// How far the piece's end is below its beginning.
+// How far the piece's end is below its beginning. For a rise, that's negative.
 pub fn Piece.descent(self) -> Int {
   match self {
     :slope(height) => height
     :flat | :hump(_) => 0
+    :rise(height) => -height
   }
 }
 
 // How far the piece's highest point is above its beginning.
 pub fn Piece.climb(self) -> Int {
   match self {
-    :hump(height) => height
+    :hump(height) | :rise(height) => height
     :flat | :slope(_) => 0
   }
 }

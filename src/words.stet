@@ -23,6 +23,7 @@ pub fn piece(shape: Piece) -> Text {
     :slope(height) => "{height} cm slope"
     :flat => "flat"
     :hump(height) => "{height} cm hump"
+    :rise(height) => "{height} cm rise"
   }
 }
 
@@ -32,6 +33,7 @@ pub fn label(shape: Piece) -> Text {
     :slope(height) => "slope {height}"
     :flat => "flat"
     :hump(height) => "hump {height}"
+    :rise(height) => "rise {height}"
   }
 }
 
@@ -50,6 +52,7 @@ pub fn gap(time: Int, beside: Int = 0) -> Text {
 
 expect (letter(0), letter(9)) == ("A", "J")
 expect slot(Slot { side: :blue, section: 3 }) == "B4"
+expect (piece(:rise(20)), label(:rise(20))) == ("20 cm rise", "rise 20")
 expect seconds(2_520_842) == "2.521 s"
 expect (gap(1), gap(1000)) == ("0.000001 s", "0.001 s")
 expect gap(99_469, beside: 98_875) == "0.099469 s"
