@@ -25,6 +25,21 @@ pub fn deal(edit rng: random.Rng) -> Deal {
   pieces
 }
 
+pub type RiseHeight = Int where 1 <= it <= 100
+
+// Players know it as H.
+const second_flat: PieceId = 7
+
+// A rise, if there's one, takes the place of the second flat.
+pub fn with_rise(take pieces: Deal, rise: RiseHeight?) -> Deal {
+  claim every id: PieceId {
+    result[id] == if id == 7 and rise is some(height) { :rise(height) } else { (old pieces)[id] }
+  }
+
+  if rise is some(height) { pieces[second_flat] = :rise(height) }
+  pieces
+}
+
 test "a box has six different slopes, two flats and two different humps" (seed: Int) {
   var rng = random.new(seed)
   pieces = deal(edit rng)
@@ -42,4 +57,11 @@ test "about one box in six has the tall hump" {
   }
 
   expect 70 <= tall <= 130
+}
+
+test "it's always a flat that makes way for the rise" (seed: Int, height: RiseHeight) {
+  var rng = random.new(seed)
+  pieces = with_rise(deal(edit rng), height)
+  expect pieces.count(piece => piece is :flat) == 1
+  expect pieces.has(:rise(height)) and Set.of(pieces).size == box_size
 }

@@ -18,16 +18,25 @@ fn model_prospects(races: [Race], side: Side) -> Prospects {
   }
 }
 
-test "a forecast is exactly what running every possible final race gives" (
-  seed: Int,
-  turns: LateTurns,
-) {
-  game = samples.played(seed, turns)
+fn expect_real_races(game: Game) {
   races = final_races(game)
   expect forecast(game) == Forecast {
     races: races.size,
     red: model_prospects(races, :red),
     blue: model_prospects(races, :blue),
+  }
+}
+
+test "a forecast is exactly what running every possible final race gives" (
+  seed: Int,
+  turns: LateTurns,
+) {
+  expect_real_races(samples.played(seed, turns))
+}
+
+test "a forecast times a rise as the race does, whether it's placed or still in the box" {
+  for seed in 0..20 {
+    expect_real_races(samples.played(seed, 3 + seed % 6, rise: 5 + 5 * seed))
   }
 }
 

@@ -1,7 +1,7 @@
 // Games for the other tests to start from.
 import random
 import ./command
-import ./deal { Deal, PieceId }
+import ./deal { Deal, PieceId, RiseHeight }
 import ./game { Game }
 import ./history { History }
 import ./race { Side, Slot }
@@ -34,9 +34,9 @@ pub fn built(red: game.Layout, blue: game.Layout, picker: Side = :red) -> Game {
 }
 
 // A random deal after some random turns.
-pub fn played(seed: Int, turns: Turns) -> Game {
+pub fn played(seed: Int, turns: Turns, rise: RiseHeight? = none) -> Game {
   var rng = random.new(seed)
-  var state = Game(deal.deal(edit rng), Side.all[rng.below(2)])
+  var state = Game(deal.with_rise(deal.deal(edit rng), rise), Side.all[rng.below(2)])
   for _ in 0..turns {
     id = rng.choice(state.unused_pieces()) else panic("the box outlasts the slots")
     slot = rng.choice(state.free_slots()) else panic("there's a slot for each turn")

@@ -11,8 +11,9 @@ fn model_has_sure_win(game: Game, side: Side) -> Bool {
 }
 
 test "the solver agrees with a plain search, for either side and either job" {
+  rise: deal.RiseHeight? = each(none, 25, 100)
   for seed in 0..30 {
-    start = samples.played(seed, 3 + seed % 5)
+    start = samples.played(seed, 3 + seed % 5, rise)
     solver = Solver(start.pieces)
     for game in [start, start.after(start.moves()[seed % 3])] {
       for side in Side.all {
