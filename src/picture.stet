@@ -9,7 +9,8 @@ const launch_columns = section_columns * track.launch_width / track.section_widt
 const ramp_columns = launch_columns + sections * section_columns
 const gutter = 4
 
-// A row shows three depths, by a mark at its top, middle or bottom.
+// A row shows three depths, by a mark at its top, middle or bottom. Row 0 is just below the start,
+// and those above it are negative.
 const marks = "'-_"
 const cm_per_mark = 10
 
@@ -17,19 +18,36 @@ const cm_per_mark = 10
 data Point { depth: Int, is_built: Bool }
 
 pub fn ramps(game: Game) -> Text {
-  rows = max(rows_needed(game, :red), rows_needed(game, :blue))
-  red = ramp_lines(game, :red, rows)
-  blue = ramp_lines(game, :blue, rows)
+  top = min(top_row(game, :red), top_row(game, :blue))
+  bottom = max(bottom_row(game, :red), bottom_row(game, :blue))
+  red = ramp_lines(game, :red, top, bottom)
+  blue = ramp_lines(game, :blue, top, bottom)
   lines = List.filled_by(red.size, i => red[i].pad_end(ramp_columns + gutter) + blue[i])
   lines.map(line => line.trim_end()).join("\n").trim_end()
 }
 
-fn rows_needed(game: Game, side: Side) -> Int { outline(game, side)[ramp_columns - 1].row() + 1 }
+// A rise can lift whole sections above the start. With no rise, only the tip of a hump gets there,
+// and that has no row of its own.
+fn top_row(game: Game, side: Side) -> Int {
+  has_rise = game.layout(side).any(held => held is some(id) and game.pieces[id] is :rise(_))
+  if not has_rise { return 0 }
+  outline(game, side).map(point => point.row()).min() else panic("every ramp has a launch")
+}
 
-fn ramp_lines(game: Game, side: Side, rows: Int) -> List<Text> {
+fn bottom_row(game: Game, side: Side) -> Int {
+  outline(game, side).map(point => point.row()).max() else panic("every ramp has a launch")
+}
+
+fn ramp_lines(game: Game, side: Side, top: Int, bottom: Int) -> List<Text> {
   points = outline(game, side)
-  var lines: List<Text> = ["o  {side.title}"]
-  for row in 0..rows { lines.push(points.map(point => point.mark_in(row)).join("")) }
+  own_top = top_row(game, side)
+  var lines: List<Text> = ["   {side.title}"]
+  for row in top..=bottom {
+    lines.push(points.map(point => point.mark_in(row, own_top)).join(""))
+  }
+
+  // The ball sits on the launch, in the line before row 0.
+  lines[-top] = "o" + lines[-top][1..]
   lines + captions(game, side)
 }
 
@@ -48,24 +66,25 @@ fn outline(game: Game, side: Side) -> List<Point> {
 }
 
 fn piece_outline(piece: Piece, top: Int, columns: Int) -> List<Point> {
+  crest = if piece is :hump(height) { height } else { 0 }
   List.filled_by(columns, column => {
     from_edge = min(column, columns - 1 - column)
     fall = piece.descent() * (2 * column + 1) / (2 * columns)
-    climb = piece.climb() * from_edge / (columns / 2 - 1)
+    climb = crest * from_edge / (columns / 2 - 1)
     Point { depth: top + fall - climb, is_built: true }
   })
 }
 
 fn Point.level(self) -> Int { (@depth - 1).floor_div(cm_per_mark) }
 
-// A crest that reaches the starting height is shown in the top row, by its own mark.
-fn Point.row(self) -> Int { max(@level(), 0) / marks.size }
+fn Point.row(self) -> Int { @level().floor_div(marks.size) }
 
-fn Point.mark_in(self, row: Int) -> Text {
-  if row != @row() { return " " }
+// A crest that's above its ramp's top row is shown in that row, by its own mark.
+fn Point.mark_in(self, row: Int, top: Int) -> Text {
+  if row != max(@row(), top) { return " " }
   if not @is_built { return "." }
-  if @level() < 0 { return "^" }
-  "{Char(marks[@level() % marks.size])}"
+  if @row() < top { return "^" }
+  "{Char(marks[@level().floor_mod(marks.size)])}"
 }
 
 // Under each section go its slot's name, its kind of piece and that piece's height.

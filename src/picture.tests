@@ -1,3 +1,4 @@
+import ./deal { RiseHeight }
 import ./samples
 
 test "half-built ramps" {
@@ -24,6 +25,80 @@ test "any ramps fit in 80 columns, with one mark in each of their own" (
   for column in 0..ramp_columns {
     for at in [column, column + ramp_columns + gutter] {
       expect lines[1..lines.size - 3].count(line => line.get(at) is some(mark) and mark != ' ') == 1
+    }
+  }
+}
+
+fn drawn(rise: RiseHeight, moves: Str) -> Text {
+  ramps(samples.typed(Game(deal.with_rise(samples.pieces, rise), :red), moves).game())
+}
+
+test "a rise is drawn as a slope the other way, with the dip before it" {
+  expect drawn(100, "A R1 H R2") == """
+    o  Red                                  o  Blue
+    '--_                ................    '--_................................
+        '-            -'
+          '-_      _-'
+             '_  _'
+               ''
+        |R1     |R2     |R3     |R4             |B1     |B2     |B3     |B4
+        |slope  |rise   |(free) |(free)         |(free) |(free) |(free) |(free)
+        |100    |100    |       |               |       |       |       |
+    """
+}
+
+test "track that a rise lifts above the start is drawn above the ball" {
+  expect drawn(100, "H B1 I B2 A B4 J R1") == """
+       Red                                     Blue
+                                                           __
+                                                       _--'  '--........_
+                                                     _'                  '_
+    o                                       o     _-'                      '-_
+    '--__-'^^'-_........................    '--__-                            -_
+        |R1     |R2     |R3     |R4             |B1     |B2     |B3     |B4
+        |hump   |(free) |(free) |(free)         |rise   |hump   |(free) |slope
+        |40     |       |       |               |100    |20     |       |100
+    """
+}
+
+// Reads a depth off the picture, as a player would, counting rows down from the ball.
+fn shown_depth(lines: [Str], side: Side, column: Int) -> Int {
+  ball = lines.find_where(line => line.starts_with("o")) else panic("the ball is shown")
+  var depths = List<Int>()
+  for at in 1..lines.size - 3 {
+    mark = lines[at].get(Int(side) * 40 + column) else continue
+    third = "'-_".find(if mark == '.' { '-' } else { mark }) else continue
+    depths.push(30 * (at - ball - 1) + 10 * third + 5)
+  }
+
+  [depth] = depths else panic("each column has one mark")
+  depth
+}
+
+test "a ramp with a rise is shown whole, with each mark near the track's true depth" (
+  seed: Int,
+  turns: samples.Turns,
+  rise: RiseHeight,
+) {
+  game = samples.played(seed, turns, rise)
+  picture = ramps(game)
+  lines = picture.lines()
+  expect lines.all(line => line.size < 80)
+  for side in Side.all {
+    if not game.layout(side).has(7) { continue }
+    var depth = launch_drop
+    for section, held in game.layout(side) {
+      piece = held.map(id => game.pieces[id]) else :flat
+      for column in 0..8 {
+        arch = if piece is :hump(height) { height * min(column, 7 - column) / 3 } else { 0 }
+        real = depth + piece.descent() * (2 * column + 1) / 16 - arch
+
+        // A mark stands for 10 cm, and a dot for its whole row.
+        shown = shown_depth(lines, side, 4 + 8 * section + column)
+        expect (shown - real).abs() <= if held is none { 15 } else { 5 }
+      }
+
+      depth += piece.descent()
     }
   }
 }
