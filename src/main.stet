@@ -3,7 +3,7 @@ import io
 import random
 import system
 import ./computer { Level }
-import ./deal
+import ./deal { RiseHeight }
 import ./game { Game }
 import ./race { Side }
 import ./screen
@@ -21,6 +21,7 @@ data Options {
   level: Level = :hard,       // how well the computer plays
   first: Side = :blue,        // who picks first, which is the harder job
   box: Int?,                  // play with box number N, in place of a random one
+  rise: RiseHeight?,          // make piece H an uphill rise of N cm, in place of a flat
 }
 
 Options is cli.Cli {
@@ -31,10 +32,12 @@ fn main() -> u8 {
   options = cli.read<Options>(name) catch e { return cli.report(e) }
   box = options.box else Random.below(fresh_boxes)
   var rng = random.new(box), input = io.stdin()
-  Console.print("YOU PICK, I PLACE (box {box})\n\n{screen.help}")
+  pieces = deal.with_rise(deal.deal(edit rng), options.rise)
+  rise = options.rise.map(height => ", rise {height}") else ""
+  Console.print("YOU PICK, I PLACE (box {box}{rise})\n\n{screen.help}")
   builders = Builders { red: options.red, blue: options.blue, level: options.level }
   Console.print("\n{builders.introduction()}")
-  session.play_match(Game(deal.deal(edit rng), options.first), builders, edit input) catch e {
+  session.play_match(Game(pieces, options.first), builders, edit input) catch e {
     match e {
       session.Quit(_) => Console.print("Goodbye.")
       io.Error(reason) => return io.report(2, system.unquoted_line("{name}: {reason.unquoted()}"))

@@ -166,7 +166,8 @@ fn shown_in_box(output: Str, letter: Str) -> Piece {
   height = Height.of(cells[at + 2].to_int() else 0)
   match (cells[at + 1], height) {
     ("slope", some(fall)) => :slope(fall)
-    ("hump", some(rise)) => :hump(rise)
+    ("hump", some(climb)) => :hump(climb)
+    ("rise", some(climb)) => :rise(climb)
     ("flat", none) => :flat
     else => panic("each letter has a shape beside it")
   }
@@ -176,15 +177,17 @@ test "the balls race on the pieces that the box showed, in the slots that were t
   box: Int,
   seed: Int,
   first: Side,
+  rise: RiseHeight?,
 ) with scenarios {
   var rng = random.new(seed)
   letters = rng.sample("A B C D E F G H I J".words().list(), 8)
   var slots = samples.played(seed, 0).free_slots()
   rng.shuffle(edit slots)
   turns = List.filled_by(7, i => "{letters[i]} {words.slot(slots[i])}")
+  var arguments = "--box={box} --blue human --first {first.name}"
+  if rise is some(height) { arguments += " --rise {height}" }
   with_tool(() => {
-    output =
-      play("--box={box} --blue human --first {first.name}", "{turns.join(" ")} {letters[7]} y n")
+    output = play(arguments, "{turns.join(" ")} {letters[7]} y n")
     var final = Race { red: [:flat; 4], blue: [:flat; 4] }
     for i, slot in slots {
       edit ramp = if slot.side is :red { final.red } else { final.blue }
@@ -390,5 +393,130 @@ test "nobody is asked to retry the computer's mistake" with scenarios {
     output = play("--box 1 --level easy", typed)
     expect output.contains("\nBlue gave up a sure win in turn 6, by placing E in B2.\n")
     expect not output.contains("Try again") and output.ends_with("{return_question}\nGoodbye.\n")
+  })
+}
+
+test "--rise is named in the first line, and changes only piece H" with scenarios {
+  with_tool(() => {
+    output = play("--box 7 --rise 10", "quit")
+    expect output.starts_with("YOU PICK, I PLACE (box 7, rise 10)\n")
+    expect output.contains("""
+      In the box, with heights in cm:
+        A slope 120    B slope 100    C slope 80    D slope 50    E slope 40
+        F slope 20     G flat         H rise 10     I hump 10     J hump 15
+      """)
+  })
+}
+
+test "a random box with a rise can be set up again from the first line" with scenarios {
+  with_tool(() => {
+    first = play("--first red --rise 1", "q")
+    number = first.lines()[0].trim_prefix("YOU PICK, I PLACE (box ").trim_suffix(", rise 1)")
+    expect play("--first red --box {number} --rise 1", "q") == first
+  })
+}
+
+test "a rise that isn't a whole number from 1 to 100 is a wrong option" with scenarios {
+  height = each("0", "101", "-5", "2.5", "steep", "")
+  with_tool(() => {
+    run = run_command("--rise {height}")
+    expect (run.exit_code, run.stdout) == (2, "") and run.stderr.contains("--rise")
+  })
+}
+
+test "--help explains --rise" with scenarios {
+  with_tool(() => {
+    help = run_command("--help").stdout
+    line = help.lines().first_where(text => text.contains("--rise N")) else panic("it's listed")
+    expect line.contains("piece H") and line.contains("1 to 100")
+  })
+}
+
+// A slot's row in the report, with single spaces.
+fn report_row(output: Str, slot: Str) -> Text {
+  lines = output.lines()
+  row = lines.first_where(line => line.starts_with(slot)) else panic("the slot has a row")
+  row.words().list().join(" ")
+}
+
+test "a rise is offered, raced and reported, and is in the return race's box" with scenarios {
+  with_tool(() => {
+    output = play("--box 7 --rise 10 --blue human", "H R1 G B1 A R2 B B2 D R3 C B3 E R4 F y n y")
+    expect output.contains("\nBlue offers H, the 10 cm rise.\n")
+    expect output.contains("\nRed keeps the 10 cm rise, in R1.\n")
+    expect output.contains("go!\n  1. Red heads uphill and Blue coasts. Blue is 0.052 s ahead.\n")
+    expect output.contains("\nBlue wins by 0.100 s, in 1.953 s!\n")
+    expect report_row(output, "R1") == "R1 rise 10 20 cm 2.05 m/s 1.67 m/s 0.540 s 1.109 s"
+    expect output.contains("""
+      The deciding piece was the 10 cm rise in R1.
+      Swap it with the flat in B1, and Red wins by 0.111 s.
+      Red gave up a sure win in turn 4, by offering B.
+      What would have kept it: D E F I J\n
+      """)
+    (_, some(return_race)) = output.cut_text(return_question) else panic("it's offered")
+    expect return_race.contains("H rise 10")
+  })
+}
+
+test "placing a rise can be the turning point, and practice has the same rise" with scenarios {
+  with_tool(() => {
+    output = play("--box 7 --rise 60 --blue human", "A R1 B B1 H R2 G B2 F R3 I B3 J R4 E y y B2")
+    (game, some(retry)) = output.cut_text(practice) else panic("there's a retry")
+    expect game.contains("\nBlue wins by 0.145 s, in 1.731 s!\n")
+    expect report_row(game, "R2") == "R2 rise 60 90 cm 4.58 m/s 3.55 m/s 0.287 s 1.327 s"
+    expect game.contains("""
+      Red gave up a sure win in turn 3, by placing H in R2.
+      What would have kept it: B2 B3 B4\n
+      """)
+    expect retry.contains("\nRed gives Blue the 60 cm rise, in B2.\n")
+  })
+}
+
+test "the race's picture goes down to 250 cm, and up again on a rise" with scenarios {
+  with_tool(() => {
+    output = play("--box 7 --rise 100 --blue human", "A R1 F B1 B R2 G B2 I R3 J B3 H R4 E")
+    expect output.contains("\nRed wins by 0.406 s, in 1.753 s!\n")
+    expect output.contains("""
+      === The race ===
+      o  Red                                  o  Blue
+      '--_                                    '--_
+          '_                                      ''''--------------''''--__
+            '_                                                              ''--__
+              '_
+                '_
+                  '-                    -'
+                    '-_              _-'
+                       '_    __    _'
+                         ''''  ''''
+          |R1     |R2     |R3     |R4             |B1     |B2     |B3     |B4
+          |slope  |slope  |hump   |rise           |slope  |flat   |hump   |slope
+          |120    |100    |10     |100            |20     |       |15     |40
+      """)
+  })
+}
+
+test "the level sets where the computer places a rise" with scenarios {
+  (level, slot) = each(("hard", "R1"), ("medium", "R2"), ("easy", "B4"))
+  with_tool(() => {
+    output = play("--box 7 --rise 10 --first red --level {level}", "H")
+    expect output.contains(" the 10 cm rise, in {slot}.\n")
+  })
+}
+
+test "a hint weighs keeping a rise against giving it" with scenarios {
+  with_tool(() => {
+    output = play("--box 7 --rise 10 --blue human", "H hint").words().list().join(" ")
+    expect output.contains("The computer would choose B1.")
+    expect output.contains("Keep it, in R4 1.908 s 1.919 s ")
+    expect output.contains("Give it, in B1 1.919 s 2.365 s ")
+  })
+}
+
+test "a rise that's too high may still be placed, and stalls the ball" with scenarios {
+  with_tool(() => {
+    output = play("--box 7 --rise 30 --blue human", "H R1 G B1 A R2 B B2 D R3 C B3 E R4 F y")
+    expect output.contains("  1. Red stalls on a rise and Blue coasts.\n  2. Blue plunges.\n")
+    expect output.contains("\nBlue finishes alone, and wins in 1.953 s!\n")
+    expect output.contains("\nThe deciding piece was the 30 cm rise in R1.\n")
   })
 }

@@ -26,6 +26,15 @@ for box in 0 1 7 11; do
   test "$(grep -c 'Try again' out)" = 0
 done
 
+# It plays a whole match with the lowest rise, one as high as the launch is deep, and the highest.
+for rise in 1 30 100; do
+  for level in easy hard; do
+    printf 'y\ny\ny\n' | "$PROGRAM" --red computer --level "$level" --box 7 --rise "$rise" > out
+    grep -q "H rise $rise" out
+    test "$(grep -c 'deciding piece' out)" = 2
+  done
+done
+
 # A report takes at most three seconds, even when its search goes back to the first turn.
 printf '%s\n' c b1 j r1 a b2 g r2 d b3 h r3 e b4 f y | timeout 3 "$PROGRAM" --box 7 --blue human > out
 grep -q '^Red gave up a sure win in turn 1,' out
