@@ -55,10 +55,11 @@ pub spec fn piece_time(piece: Piece, depth: Int) -> Int {
 const out_of_reach = 1000
 
 pub proof fn every_piece_takes_time(piece: Piece, depth: Int) {
-  require piece.climb() < depth and depth + piece.descent() <= out_of_reach
+  require piece.climb() < depth <= out_of_reach and depth + piece.descent() <= out_of_reach
   claim piece_time(piece, depth) > 0
 
-  every_straight_takes_time(section_width, depth, depth + piece.descent())
+  exit = depth + piece.descent()
+  every_straight_takes_time(section_width, min(depth, exit), max(depth, exit))
 
   // A hump is two of these halves.
   every_straight_takes_time(section_width / 2, depth - piece.climb(), depth)

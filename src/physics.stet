@@ -106,6 +106,13 @@ pub fn roll(ramp: Ramp) -> Run {
   // The ball is always as deep as the track is.
   claim every passed, split in result.splits { split.depth == track_depth(ramp, passed) }
 
+  // A ball that gets up a rise ends that much higher than it began.
+  claim every section in 0..result.splits.size - 1 {
+    if ramp[section] is :rise(height) {
+      result.splits[section + 1].depth == result.splits[section].depth - height
+    }
+  }
+
   // The launch and each section take the time that gravity gives, and the finish is the last split.
   claim result.splits[0].time == gravity.straight_time(launch_width, 0, launch_drop)
   claim every section in 0..result.splits.size - 1 {
@@ -126,9 +133,9 @@ pub fn roll(ramp: Ramp) -> Run {
   var splits: List<Split> = [ball]
   for section, piece in ramp {
     invariant splits.size == section + 1 and ball == splits[section]
-    invariant launch_drop <= ball.depth <= launch_drop + section * track.max_height
+    invariant 0 < ball.depth <= launch_drop + section * track.max_height
     invariant every passed, split in splits { split.depth == track_depth(ramp, passed) }
-    invariant every split in splits { split.depth <= ball.depth }
+    invariant every split in splits { 0 < split.depth <= launch_drop + section * track.max_height }
     invariant every done in 0..section { is_below_start(ramp, done) }
     invariant every done in 0..section {
       splits[done + 1].time - splits[done].time

@@ -55,6 +55,9 @@ pub fn play_match(opening: Game, builders: Builders, edit input: io.Reader) {
       and final.race() == later
   }
 
+  // Both races are built from the same box.
+  claim before play_game(start) { start.pieces == opening.pieces }
+
   first = play_game(opening, builders, edit input)
   look_back(first, builders, edit input)
 
