@@ -51,6 +51,8 @@ fn final_lead(game: Game, side: Side) -> Lead {
 
   moves = game.moves()
   leads = moves.map(move => final_lead(game.after(move), side))
+
+  // Each of those leads is the most that can be forced after its move.
   prove every i, move in moves {
     game.refusal(move) is none and is_most(game.after(move), side, leads[i])
   }
@@ -76,6 +78,8 @@ proof fn best_of_all_moves(game: Game, side: Side, moves: [Move], leads: [Lead],
   claim is_most(game, side, best)
 
   chosen = moves[leads.find(best) else 0]
+
+  // One move gives exactly the best lead, and the next step shows that none does better.
   prove game.refusal(chosen) is none and is_most(game.after(chosen), side, best)
   prove every lead: Lead { can_force(game, side, lead) == (lead <= best) } by {
     prove every move: Move {
