@@ -18,12 +18,27 @@ easier level.
     tmp/main --blue human         # two people at one keyboard
     tmp/main --red computer       # watch the computer play itself
     tmp/main --box 7 --first red  # choose the box, and who picks first
+    tmp/main --rise 20            # with an uphill piece in the box
 
 Type a letter such as `C` to pick, or a slot such as `R1` or `B4` to place. `hint` shows the
 computer's estimates, and there are also `board`, `help` and `quit`.
 
 With good play, whoever picks last nearly always wins. That's you at first. Afterward you can swap
 jobs for a return race with the same box, and the wider win takes the match.
+
+## An uphill piece
+
+`--rise N`, with a whole number from 1 to 100, makes piece H a *rise* in place of the second flat.
+It's one straight section that ends N cm higher than it begins, so unlike a hump, it doesn't give
+back the speed that it takes. The other nine pieces are those of the box's number, and the return
+race and practice use the same box. The first line names it, so that you can set the game up again:
+
+    YOU PICK, I PLACE (box 7, rise 20)
+
+A rise may go in any free slot. If its top is level with the start, or higher, the ball stalls on
+it, even in the last slot. The launch drops only 30 cm, so a rise of 30 cm or more always stalls a
+ball in R1 or B1, and a lower one can leave it too slow for a hump further on. Track that a rise
+lifts above the start is still drawn, with the ball, `o`, at the top of the launch.
 
 ## Learning to win
 
@@ -57,10 +72,13 @@ Then the match goes on from where it was, or the program ends if that was the re
   offered and any free slot chosen. A move that's accepted from a player, or chosen by the computer
   at any level, is one that the rules allow.
 - Both ramps race with all four sections, each holding the piece that was put there.
+- Putting a rise in a box changes piece H and no other, and the return race has the first race's
+  box.
 
 **Racing**
 - A ball never gets through a section that reaches its starting height, and nothing else stops it.
-- After the launch and each section, the ball is as deep as the track is there.
+- After the launch and each section, the ball is as deep as the track is there. After a rise of
+  N cm, it's N cm higher than before.
 - The launch and each section take the time that the formulas in src/gravity.stet give, and the
   finishing time is their total. Those formulas round each straight stretch to the microsecond, and
   that they're good physics is only tested.
@@ -98,11 +116,13 @@ the searches and the printing aren't.
 ## What's only tested
 
 - The physics. Times are compared with a step-by-step model and with Newton's laws, to two
-  microseconds a section, and speeds and track lengths with Newton's laws.
+  microseconds a section for any piece that a box can hold, and speeds and track lengths with
+  Newton's laws.
 - That a ramp's mean time over its own completions is also its mean over all the possible races.
 - How the computer breaks a tie in its ranking, and that the pair of choices has each ramp's best
   slot in the last four turns.
 - That `--level` reaches the computer's moves, and not the hints or the pair of choices.
+- That `--rise` reaches the box, and that the piece it replaces is a flat.
 - The order of a turning point's list, when a retry is offered, and that a report takes under three
   seconds.
 - The deal, the deciding piece, and where the winner took the lead.
