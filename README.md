@@ -80,26 +80,26 @@ Then the match goes on from where it was, or the program ends if that was the re
 - After the launch and each section, the ball is as deep as the track is there. After a rise of
   N cm, it's N cm higher than before.
 - The launch and each section take the time that the formulas in src/gravity.stet give, and the
-  finishing time is their total. Those formulas round each straight stretch to the microsecond, and
-  that they're good physics is only tested.
-- A side wins exactly when its ball finishes, and the other finishes later or not at all.
+  finishing time is their total. That those formulas are good physics is only tested.
+- A side wins exactly when its ball finishes, and the other finishes later or not at all. Each
+  straight stretch is rounded to the microsecond, which can reverse a race that's about that close.
 - The wider win takes a match, and a win by a stall is the widest.
-- A report is made from the race that has just been run, and a match from its two races in order.
-  What's then printed about them is only tested.
+- A report is made from the race that has just been run.
 
 **The computer**
-- Its forecasts use the final race's own timing. A forecast counts each possible final race once,
-  and gives it to the side that would really win it. Its mean time and its warning of a stall come
-  from the real run down each completion of that ramp.
-- At `hard`, in the first four turns it plays by those counts. It places a piece where its wins less
+- It judges ramps by the final race's own timing. It counts every way to fill the free slots once,
+  as the win, loss or draw that it would really be.
+- A ramp's mean time covers every way to fill that ramp in which the ball finishes. The computer
+  sees a risk of a stall exactly when some way to fill it stops the ball.
+- At `hard`, in the first four turns it plays by those counts. It places a piece where its wins minus
   its losses are greatest, and offers the piece whose best slot gives the placer least.
-- The pair of choices has a slot on each ramp that isn't full, with the forecast for that slot. In
-  the first four turns, it's that ramp's best slot by wins less losses.
-- At `hard`, in the last four turns it plays perfectly: any margin that it could force before its
-  move, it can still force afterward. So it wins as widely, or loses as narrowly, as can be
-  guaranteed.
-- Its ranking has every allowed move and no other, and by those same measures, no move is ranked
-  above a better one. Each level plays the move at its own place in that ranking.
+- At `hard`, in the last four turns it plays perfectly: it wins the race as widely, or loses it as
+  narrowly, as can be guaranteed.
+- It ranks all its allowed moves and no others, best first: by the counts in the first four turns,
+  and by the margin that it can guarantee in the last four. Each level passes over just as many as
+  "Levels" says, above.
+- To compare keeping a piece with giving it, it takes a free slot on each ramp that isn't full, with
+  that slot's own counts and times. In the first four turns, each is the placer's best on its ramp.
 
 **The turning point and practice**
 - The turning point is the last move by which a builder who didn't win gave up a sure win, judged
@@ -107,21 +107,24 @@ Then the match goes on from where it was, or the program ends if that was the re
 - Each move in its list keeps the sure win, and no other move there does.
 - If there's no turning point, a builder who didn't win had no sure win at any time in the game.
 - Practice starts just before the latest game's turning point, and only if that was a person's move.
-  It has the same builders and level, and keeps the earlier moves.
-- A match is called on its two counted races, whatever was practiced.
+  It has the same builders and level, and keeps the earlier moves. Telling a person's side from the
+  computer's is only tested.
+- A match is decided by its first race and its return race, whatever was practiced.
 
-These proofs are about calls that return. Timing a ball is also proved never to crash or hang, but
-the searches and the printing aren't.
+These proofs cover what the program works out. What it then prints, including hints and reports, is
+only tested. Timing a ball is proved never to crash or hang. The searches are proved right whenever
+they give an answer, but not that they always give one.
 
 ## What's only tested
 
 - The physics. Times are compared with a step-by-step model and with Newton's laws, to two
   microseconds a section for any piece that a box can hold, and speeds and track lengths with
   Newton's laws.
-- That a ramp's mean time over its own completions is also its mean over all the possible races.
-- How the computer breaks a tie in its ranking, and that the pair of choices has each ramp's best
-  slot in the last four turns.
-- That `--level` reaches the computer's moves, and not the hints or the pair of choices.
+- That a ramp's mean time over the ways to fill it is also its mean over all the possible races.
+- How the computer breaks a tie in its ranking, and that in the last four turns, the two slots that
+  it names are each the best on their ramp.
+- That `--level` reaches the computer's moves, and not the hints or the two slots that it names.
+- That the builders swap jobs for the return race.
 - That `--rise` reaches the box, and that the piece it replaces is a flat.
 - The order of a turning point's list, when a retry is offered, and that a report takes under three
   seconds.
