@@ -1,8 +1,7 @@
 # Notes
 
 ## Open questions
-- Does a ball finish if a rise in the last slot ends exactly level with the start? It would come to
-  rest on the finish line. For now it stalls, as it does on a hump's crest at that height.
+None.
 
 ## Rules that must always hold
 1. No piece is used twice, and a piece stays where it was put.
@@ -25,9 +24,9 @@
 - Each ramp has a fixed launch, 50 cm wide and 30 cm deep, and then four sections, each 1 m wide.
   The ramps may end at different heights.
 - The ball is solid, rolls without slipping, loses no energy and never leaves the track.
-- A hump or a rise whose top is level with the start, or higher, stalls the ball, and the commentary
-  says `stalls on a hump` or `stalls on a rise`. Without a rise, only the 35 cm hump can do that,
-  and about one box in six has it. After a rise, any hump may.
+- A hump or a rise whose top is level with the start, or higher, stalls the ball, in the last slot
+  too, and the commentary says `stalls on a hump` or `stalls on a rise`. Without a rise, only the
+  35 cm hump can do that, and about one box in six has it. After a rise, any hump may.
 - A ramp with a rise is drawn at its true height, in extra rows if it goes above the start. The ball
   stays at the top of the launch. On a ramp with no rise, a crest that reaches the start is a `^`.
 - Each straight stretch is timed to the microsecond, and the totals decide a race, even where exact
