@@ -520,3 +520,35 @@ test "a rise that's too high may still be placed, and stalls the ball" with scen
     expect output.contains("\nThe deciding piece was the 30 cm rise in R1.\n")
   })
 }
+
+test "a rise that left the ball too slow for a hump is the deciding piece" with scenarios {
+  with_tool(() => {
+    output = play("--box 7 --rise 20 --blue human", "H R1 I R2 A R3 B R4 C B1 D B2 E B3 F y")
+    expect output.contains("Red stalls on a hump")
+    expect output.contains("""
+      The deciding piece was the 20 cm rise in R1.
+      It left the ball 10 cm below the start, too slow for the 10 cm hump in R2.\n
+      """)
+  })
+}
+
+test "a rise after a deep drop decides too, whether the hump is next or later" with scenarios {
+  (moves, slot) = each(("J R3 G R4", "R3"), ("G R3 J R4", "R4"))
+  with_tool(() => {
+    output = play("--box 7 --rise 100 --blue human", "C R1 H R2 {moves} A B1 B B2 D B3 E y")
+    expect output.contains("""
+      The deciding piece was the 100 cm rise in R2.
+      It left the ball 10 cm below the start, too slow for the 15 cm hump in {slot}.\n
+      """)
+  })
+}
+
+test "a hump that's too high even without the rise is still the deciding piece" with scenarios {
+  with_tool(() => {
+    output = play("--box 4 --rise 10 --blue human", "H R1 J R2 A R3 B R4 C B1 D B2 E B3 F y")
+    expect output.contains("""
+      The deciding piece was the 35 cm hump in R2.
+      The ball would have stalled there even without the 10 cm rise in R1.\n
+      """)
+  })
+}
