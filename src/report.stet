@@ -3,7 +3,7 @@ import unicode
 import ./history { History }
 import ./physics { Split }
 import ./race { Race, Side, Slot }
-import ./track { Piece, Section, launch_drop, sections }
+import ./track { Piece, Ramp, Section, launch_drop, sections }
 import ./turning_point { TurningPoint }
 import ./words
 
@@ -75,8 +75,9 @@ fn findings(final: Race) -> List<Text> {
   winner = final.winner() else return ["In a draw, there's no deciding piece."]
   loser = winner.other()
   if final.run(loser).outcome is :stalled(section) {
+    blamed = Slot { side: loser, section: blamed_section(final.ramp(loser), section) }
     return [
-      "The deciding piece was {piece_in(final, Slot { side: loser, section })}.",
+      "The deciding piece was {piece_in(final, blamed)}.",
       "The ball had dropped only {final.run(loser).splits[section].depth} cm, so it climbed that far and rolled back.",
     ]
   }
@@ -98,6 +99,32 @@ fn findings(final: Race) -> List<Text> {
     "Swap it with {piece_in(final, opposite)}, and {result_of(swapped(final, slot.section), winner)}."
   )
   lines
+}
+
+// Whether one section holds a rise and a later one a hump, which the ball would get over with a
+// flat in the rise's place.
+spec fn is_rise_at_fault(ramp: Ramp, rise: Section, hump: Section) -> Bool {
+  var flattened = ramp
+  flattened[rise] = :flat
+  rise < hump
+    and ramp[rise] is :rise(_)
+    and ramp[hump] is :hump(_)
+    and not (physics.roll(flattened).outcome is :stalled(section) and section <= hump)
+}
+
+// Finds the deciding piece on a ramp whose ball stalled.
+fn blamed_section(ramp: Ramp, stall: Section) -> Section {
+  proved require physics.roll(ramp).outcome == :stalled(stall)
+
+  // A hump is never blamed for a stall that a flat in the rise's place would have prevented.
+  claim every rise: Section {
+    if is_rise_at_fault(ramp, rise, stall) { result != stall }
+  }
+
+  // Only such a rise takes the blame from the piece that the ball stalled on.
+  claim result == stall or is_rise_at_fault(ramp, result, stall)
+
+  stall
 }
 
 fn piece_in(final: Race, slot: Slot) -> Text {

@@ -1,5 +1,4 @@
 import ./samples
-import ./track { Ramp }
 import ./game
 
 const steep: Ramp = [:slope(120), :slope(30), :slope(10), :flat]
@@ -31,6 +30,42 @@ test "a stall on a hump after a rise is put down to the hump, with the drop that
     "The deciding piece was the 15 cm hump in R2.",
     "The ball had dropped only 10 cm, so it climbed that far and rolled back.",
   ]
+}
+
+// What the report should say if Red's ball stalls, found by rolling it again without its rise.
+fn model_stall_findings(ramp: Ramp, rise: Section) -> List<Text>? {
+  :stalled(stall) = physics.roll(ramp).outcome else return none
+  depth = 30 + ramp[..stall].sum(piece => piece.descent())
+  the_rise = "the {words.piece(ramp[rise])} in R{rise + 1}"
+  obstacle = "the {words.piece(ramp[stall])} in R{stall + 1}"
+  var flattened = ramp
+  flattened[rise] = :flat
+  (deciding, reason) = if stall <= rise {
+    (obstacle, "The ball had dropped only {depth} cm, so it climbed that far and rolled back.")
+  } else if physics.roll(flattened).outcome == :stalled(stall) {
+    (obstacle, "The ball would have stalled there even without {the_rise}.")
+  } else {
+    (the_rise, "It left the ball {depth} cm below the start, too slow for {obstacle}.")
+  }
+
+  ["The deciding piece was {deciding}.", reason]
+}
+
+test "any stall on a ramp with a rise is explained by what a flat in its place would have done" {
+  // Without the rise, the 30 and 40 cm humps can be exactly level with the start.
+  others: [Piece; 6] = [:flat, :slope(10), :slope(80), :hump(10), :hump(30), :hump(40)]
+  rise: Section = each(0..sections)
+  for height in [1, 9, 10, 19, 20, 29, 30, 100] {
+    for choice in 0..others.size.pow(3) {
+      var ramp: Ramp = [:rise(height); sections]
+      for i in 0..3 {
+        ramp[(rise + 1 + i) % sections] = others[choice / others.size.pow(i) % others.size]
+      }
+
+      expected = model_stall_findings(ramp, rise) else continue
+      expect findings(Race { red: ramp, blue: straight }) == expected
+    }
+  }
 }
 
 test "the loser's bad piece can decide, but a piece that both have can't" {
