@@ -17,6 +17,8 @@ None.
 9. A rise is timed by the same physics as the other pieces, in the race and in all that the computer
    works out.
 10. Without `--rise`, nothing that a game plays or prints is affected by there being such a piece.
+11. The report never blames a hump for a stall on it that a flat in the rise's place would have
+    prevented.
 
 ## Other rules
 - A box holds six different slopes, two flats and two different humps, so two pieces are left over.
@@ -46,10 +48,12 @@ None.
   `easy`, both rounded down, and none at `hard`. Hints and the pair of choices ignore the level.
 - A hint counts all completions as equally likely. In the last four turns its advice comes from the
   exact search, and so may go against its own figures.
-- If the loser stalled, the deciding piece is the hump or rise that it stalled on, even a hump that
-  it would have cleared but for an earlier rise. Otherwise, of the sections where the ramps differ,
-  it's in the one where swapping their pieces would cost the winner most. Of those two, it's the one
-  whose replacement by a 40 cm slope would cost the winner more.
+- If the loser stalled, the deciding piece is the hump or rise that it stalled on. But it's an
+  earlier rise if a flat in its place would have got the ball over that hump, whatever comes later.
+  The report then gives the ball's depth where the hump begins.
+- If both balls finish, then of the sections where the ramps differ, the deciding piece is in the
+  one where swapping their pieces would cost the winner most. Of those two, it's the one whose
+  replacement by a 40 cm slope would cost the winner more.
 - A report ends with the turning point: the last move by which a builder who didn't win gave up a
   sure win. It takes at most three seconds, and is only worked out if it's asked for.
 - A turning point can be retried if it was a person's move, and only after its report. In practice,

@@ -40,6 +40,9 @@ it, even in the last slot. The launch drops only 30 cm, so a rise of 30 cm or mo
 ball in R1 or B1, and a lower one can leave it too slow for a hump further on. Track that a rise
 lifts above the start is still drawn, with the ball, `o`, at the top of the launch.
 
+If the loser stalls on a hump that it would have cleared with a flat in the rise's place, the report
+names the rise as the deciding piece. If the hump was too high anyway, the report says so.
+
 ## Learning to win
 
 **Levels.** `--level` is `easy`, `medium` or `hard`, for each side that the computer plays. A move
@@ -85,6 +88,9 @@ Then the match goes on from where it was, or the program ends if that was the re
   straight stretch is rounded to the microsecond, which can reverse a race that's about that close.
 - The wider win takes a match, and a win by a stall is the widest.
 - A report is made from the race that has just been run.
+- The piece that's blamed for a stall is an earlier rise exactly when the ball stalled on a hump
+  that it would have cleared with a flat in that rise's place. Otherwise it's the piece that the
+  ball stalled on.
 
 **The computer**
 - It judges ramps by the final race's own timing. It counts every way to fill the free slots once,
@@ -128,7 +134,7 @@ they give an answer, but not that they always give one.
 - That `--rise` reaches the box, and that the piece it replaces is a flat.
 - The order of a turning point's list, when a retry is offered, and that a report takes under three
   seconds.
-- The deal, the deciding piece, and where the winner took the lead.
+- The deal, the deciding piece when both balls finish, and where the winner took the lead.
 - Reading what's typed, the loop that joins the moves into a game, and all that's printed. One test
   plays random games through the whole program, and checks that the race and its report are for the
   pieces that the screen showed.

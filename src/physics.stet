@@ -85,6 +85,11 @@ spec fn is_below_start(ramp: Ramp, section: Section) -> Bool {
   ramp[section].climb() < track_depth(ramp, section)
 }
 
+// Whether the ball gets to the end of a section, going by the ramp's shape alone.
+pub spec fn gets_through(ramp: Ramp, last: Section) -> Bool {
+  every section in 0..=last { is_below_start(ramp, section) }
+}
+
 pub fn roll(ramp: Ramp) -> Run {
   claim never panics
   claim terminates
@@ -101,6 +106,10 @@ pub fn roll(ramp: Ramp) -> Run {
   }
 
   claim if result.outcome is :stalled(section) { not is_below_start(ramp, section) }
+  claim every section: Section {
+    gets_through(ramp, section) == (section + 1 < result.splits.size)
+  }
+
   claim every split in result.splits { split.depth > 0 }
 
   // The ball is always as deep as the track is.
@@ -147,4 +156,27 @@ pub fn roll(ramp: Ramp) -> Run {
   }
 
   Run { splits, outcome: :finished(ball.time) }
+}
+
+pub spec fn with_flat(ramp: Ramp, section: Section) -> Ramp {
+  var changed = ramp
+  changed[section] = :flat
+  changed
+}
+
+// With a flat in place of a rise that it got up, a ball gets to any section that it did before, and
+// is deeper there by the rise's height.
+pub proof fn a_flat_saves_the_climb(ramp: Ramp, rise: Section, later: Section) {
+  require rise < later, gets_through(ramp, later - 1)
+  claim if ramp[rise] is :rise(height) {
+    gets_through(with_flat(ramp, rise), later)
+      == (ramp[later].climb() < track_depth(ramp, later) + height)
+  }
+
+  prove every section: Section {
+    track_depth(with_flat(ramp, rise), section)
+      == track_depth(ramp, section) - if section > rise { ramp[rise].descent() } else { 0 }
+  } by {
+    cases section
+  }
 }

@@ -75,11 +75,7 @@ fn findings(final: Race) -> List<Text> {
   winner = final.winner() else return ["In a draw, there's no deciding piece."]
   loser = winner.other()
   if final.run(loser).outcome is :stalled(section) {
-    blamed = Slot { side: loser, section: blamed_section(final.ramp(loser), section) }
-    return [
-      "The deciding piece was {piece_in(final, blamed)}.",
-      "The ball had dropped only {final.run(loser).splits[section].depth} cm, so it climbed that far and rolled back.",
-    ]
+    return stall_findings(final, Slot { side: loser, section })
   }
 
   var lines: List<Text> = [
@@ -101,15 +97,31 @@ fn findings(final: Race) -> List<Text> {
   lines
 }
 
-// Whether one section holds a rise and a later one a hump, which the ball would get over with a
-// flat in the rise's place.
+fn stall_findings(final: Race, stall: Slot) -> List<Text> {
+  proved require final.run(stall.side).outcome == :stalled(stall.section)
+
+  ramp = final.ramp(stall.side)
+  depth = final.run(stall.side).splits[stall.section].depth
+  blamed = Slot { ..stall, section: blamed_section(ramp, stall.section) }
+  reason = if blamed != stall {
+    "It left the ball {depth} cm below the start, too slow for {piece_in(final, stall)}."
+  } else if ramp[..stall.section].find_where(piece => piece is :rise(_)) is some(section) {
+    // A box has only one rise, so this stall was on a hump.
+    "The ball would have stalled there even without {piece_in(final, Slot { ..stall, section })}."
+  } else {
+    "The ball had dropped only {depth} cm, so it climbed that far and rolled back."
+  }
+
+  ["The deciding piece was {piece_in(final, blamed)}.", reason]
+}
+
+// Whether one section is a rise and a later one a hump, which the ball would get over with a flat
+// in the rise's place.
 spec fn is_rise_at_fault(ramp: Ramp, rise: Section, hump: Section) -> Bool {
-  var flattened = ramp
-  flattened[rise] = :flat
   rise < hump
     and ramp[rise] is :rise(_)
     and ramp[hump] is :hump(_)
-    and not (physics.roll(flattened).outcome is :stalled(section) and section <= hump)
+    and physics.gets_through(physics.with_flat(ramp, rise), hump)
 }
 
 // Finds the deciding piece on a ramp whose ball stalled.
@@ -124,7 +136,15 @@ fn blamed_section(ramp: Ramp, stall: Section) -> Section {
   // Only such a rise takes the blame from the piece that the ball stalled on.
   claim result == stall or is_rise_at_fault(ramp, result, stall)
 
-  stall
+  :hump(crest) = ramp[stall] else return stall
+  depth = physics.roll(ramp).splits[stall].depth
+  prove every rise in 0..stall {
+    is_rise_at_fault(ramp, rise, stall) == (ramp[rise] is :rise(height) and crest < depth + height)
+  } by {
+    physics.a_flat_saves_the_climb(ramp, rise, stall)
+  }
+
+  ramp[..stall].find_where(piece => piece is :rise(height) and crest < depth + height) else stall
 }
 
 fn piece_in(final: Race, slot: Slot) -> Text {

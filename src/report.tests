@@ -25,10 +25,17 @@ test "a stall on a rise is put down to the rise" {
     """)
 }
 
-test "a stall on a hump after a rise is put down to the hump, with the drop that was left" {
+test "a stall on a hump after a rise is put down to the rise, with the depth that it left" {
   expect findings(Race { red: [:rise(20), :hump(15), :flat, :flat], blue: straight }) == [
-    "The deciding piece was the 15 cm hump in R2.",
-    "The ball had dropped only 10 cm, so it climbed that far and rolled back.",
+    "The deciding piece was the 20 cm rise in R1.",
+    "It left the ball 10 cm below the start, too slow for the 15 cm hump in R2.",
+  ]
+}
+
+test "the rise decides, even if a later hump would have stalled the ball without it" {
+  expect findings(Race { red: straight, blue: [:rise(20), :hump(15), :hump(35), :flat] }) == [
+    "The deciding piece was the 20 cm rise in B1.",
+    "It left the ball 10 cm below the start, too slow for the 15 cm hump in B2.",
   ]
 }
 
