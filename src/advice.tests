@@ -1,3 +1,5 @@
+import ./command
+import ./race { Slot }
 import ./samples
 
 test "the tease names a slot on each ramp, if there's one" {
@@ -53,6 +55,75 @@ fn expect_table(text: Str, offered: Game, asker: Side) {
     expect single_spaced(text.lines()[2 + i])
       == "{verb} it, in {words.slot(choice.slot)} {means} {odds}"
   }
+}
+
+data ShownRow { slot: Slot, wins: Int }
+
+// Reads a row such as "Keep it, in R4  1.825 s  1.821 s  24 of 60", as a player would.
+fn shown_row(line: Str) -> ShownRow? {
+  [_, "it,", "in", name, .., wins, "of", _] = line.words().list() else return none
+  some(:play(:place(slot))) = command.parse(name) else panic("a row names its slot")
+  ShownRow { slot, wins: wins.replace(",", "").to_int() else panic("a row counts its wins") }
+}
+
+// What a hint says after its table and any footnote.
+fn remarks(text: Str) -> List<Text> {
+  lines = text.lines()
+  end = lines.find_last_where(line => shown_row(line) is not none or line.starts_with("  * "))
+  lines[(end else panic("a hint has a table")) + 1..].map(line => "{line}")
+}
+
+// The line that a hint for placing a piece needs, if its table favors the other slot.
+fn needed_remark(offered: Game, text: Str) -> Text? {
+  rows = text.lines().filter_map(shown_row)
+  advised = rows.first_where(row => text.lines()[0].ends_with(" {words.slot(row.slot)}."))
+    else panic("the advised slot is in the table")
+  favored = try rows.first_where(row => row.wins > advised.wins)
+  if offered.turn() >= 5 {
+    return "  The advice counts on best play from here, and the table doesn't."
+  }
+
+  // The losses really do make up for the wins.
+  expect advised.wins - losses_after(offered, advised)
+    >= favored.wins - losses_after(offered, favored)
+  counts =
+    rows.map(row => "{losses_after(offered, row).with_commas()} after {words.slot(row.slot)}")
+  "  Losses count too: {offered.mover().title} loses {counts[0]}, and {counts[1]}."
+}
+
+fn losses_after(offered: Game, row: ShownRow) -> Int {
+  outlook = forecast.forecast(offered.after(:place(row.slot)))
+  if offered.mover() is :red { outlook.blue.wins } else { outlook.red.wins }
+}
+
+// Checks the hint for what to offer, and then for placing each piece. Returns how many needed a
+// line.
+fn expect_remarks(start: Game) -> Int {
+  expect remarks(hint(start)).is_empty()
+  var needed = 0
+  for offer in start.moves() {
+    offered = start.after(offer)
+    text = hint(offered)
+    if needed_remark(offered, text) is some(line) {
+      needed += 1
+      expect remarks(text) == [line]
+    } else {
+      expect remarks(text).is_empty()
+    }
+  }
+
+  needed
+}
+
+test "a hint explains itself exactly when it advises the slot with fewer wins" {
+  games = List.filled_by(100, seed => samples.played(seed, 3 + seed % 5, rise: 1 + seed))
+  expect games.sum(expect_remarks) > 0
+}
+
+test "an early hint explains itself too, to either builder" {
+  // Early on, it takes many draws to set the advice against the wins. These rare games have them.
+  (seed, turns, rise) = each((24, 1, 76), (75, 2, 85), (297, 3, 43), (405, 3, 55), (483, 3, 97))
+  expect expect_remarks(samples.played(seed, turns, rise)) > 0
 }
 
 test estimate {
