@@ -47,7 +47,9 @@ None.
 - Of its n moves, the computer passes over the best (n − 1) / 4 at `medium`, the best (n − 1) / 2 at
   `easy`, both rounded down, and none at `hard`. Hints and the pair of choices ignore the level.
 - A hint counts all completions as equally likely. In the last four turns its advice comes from the
-  exact search, and so may go against its own figures.
+  exact search, and before them from wins less losses, so it may advise a slot that has fewer wins
+  than its table's other row. Only then does it add a line: that the advice counts on best play, or
+  before the last four turns, how many completions the asker loses after each. A draw isn't a loss.
 - If the loser stalled, the deciding piece is the hump or rise that it stalled on. But it's an
   earlier rise if a flat in its place would have got the ball over that hump, whatever comes later.
   The report then gives the ball's depth where the hump begins.

@@ -21,7 +21,8 @@ easier level.
     tmp/main --rise 20            # with an uphill piece in the box
 
 Type a letter such as `C` to pick, or a slot such as `R1` or `B4` to place. `hint` shows the
-computer's estimates, and there are also `board`, `help` and `quit`.
+computer's estimates, and says why if it advises the slot with fewer wins. There are also `board`,
+`help` and `quit`.
 
 With good play, whoever picks last nearly always wins. That's you at first. Afterward you can swap
 jobs for a return race with the same box, and the wider win takes the match.

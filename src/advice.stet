@@ -3,7 +3,7 @@ import unicode
 import ./computer { Placement }
 import ./forecast { Prospects }
 import ./game { Game }
-import ./race { Side }
+import ./race { Side, Slot }
 import ./words
 
 // Names the placer's two best slots, but not which is better. Returns none if one ramp is full.
@@ -15,20 +15,44 @@ pub fn tease(game: Game) -> Text? {
 pub fn hint(game: Game) -> Text {
   match computer.best_move(game) {
     :offer(id) => {
-      pair = choices_table(game.after(:offer(id)), game.mover())
+      offered = game.after(:offer(id))
+      pair = choices_table(computer.choices(offered), offered.mover(), game.mover())
       "The computer would offer {words.letter(id)}, which leaves {game.mover().other().title} with this:\n{pair}"
     }
-    :place(slot) =>
-      "The computer would choose {words.slot(slot)}.\n{choices_table(game, game.mover())}"
+    :place(slot) => {
+      choices = computer.choices(game)
+      pair = choices_table(choices, game.mover(), game.mover())
+      var text = "The computer would choose {words.slot(slot)}.\n{pair}"
+      if why_fewer_wins(game, choices, slot) is some(reason) { text += "  {reason}\n" }
+      text
+    }
   }
 }
 
-fn choices_table(game: Game, asker: Side) -> Text {
-  choices = computer.choices(game)
+// Returns none unless the advised slot has fewer wins than the other choice.
+fn why_fewer_wins(game: Game, choices: [Placement], advised: Slot) -> Text? {
+  [keep, give] = choices else return none
+  asker = game.mover()
+  (chosen, other) = if advised.side == asker { (keep, give) } else { (give, keep) }
+  if wins(chosen, asker) >= wins(other, asker) { return none }
+  if computer.is_endgame(game) {
+    return "The advice counts on best play from here, and the table doesn't."
+  }
+
+  losses = choices.map(choice => {
+    "{wins(choice, asker.other()).with_commas()} after {words.slot(choice.slot)}"
+  })
+
+  "Losses count too: {asker.title} loses {losses.join(", and ")}."
+}
+
+fn wins(choice: Placement, side: Side) -> Int { choice.forecast.prospects(side).wins }
+
+fn choices_table(choices: [Placement], placer: Side, asker: Side) -> Text {
   var rows: List<List<Text>> = [
     ["  Over all completions", "Red's mean", "Blue's mean", "{asker.title} wins"],
   ]
-  rows += choices.map(choice => choice_row(choice, game.mover(), asker))
+  rows += choices.map(choice => choice_row(choice, placer, asker))
   var text = unicode.format_table(rows, [:left, :right, :right, :right])
   if text.contains("*") { text += "  * when it finishes, since it may stall\n" }
 
@@ -42,7 +66,7 @@ fn choice_row(choice: Placement, placer: Side, asker: Side) -> List<Text> {
     "  {verb} it, in {words.slot(choice.slot)}",
     estimate(outlook.red),
     estimate(outlook.blue),
-    "{outlook.prospects(asker).wins.with_commas()} of {outlook.races.with_commas()}",
+    "{wins(choice, asker).with_commas()} of {outlook.races.with_commas()}",
   ]
 }
 

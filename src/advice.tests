@@ -1,5 +1,4 @@
 import ./command
-import ./race { Slot }
 import ./samples
 
 test "the tease names a slot on each ramp, if there's one" {

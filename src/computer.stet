@@ -20,7 +20,7 @@ fn Level.passes_over(self, moves: Int) -> Int {
 // With this few turns left, it searches every line of play. A fifth gained next to nothing.
 const endgame_turns = 4
 
-fn is_endgame(game: Game) -> Bool { game.free_slots().size <= endgame_turns }
+pub fn is_endgame(game: Game) -> Bool { game.free_slots().size <= endgame_turns }
 
 // A slot for the piece on offer, and how the race looks once it's there.
 pub data Placement { slot: Slot, forecast: Forecast }
