@@ -102,3 +102,35 @@ test "a ramp with a rise is shown whole, with each mark near the track's true de
     }
   }
 }
+
+// Red's half of the picture for `--box` and `--rise`, without the captions.
+fn red_track(box: Int, rise: RiseHeight, moves: Str) -> Text {
+  opening = Game(deal.with_rise(samples.opening(box).pieces, rise), :blue)
+  picture = ramps(samples.typed(opening, moves).game())
+  lines = picture.lines()
+  lines[..lines.size - 3].map(line => "{line.first_bytes(40).trim_end()}").join("\n")
+}
+
+test "a rise ends in the ball's line if it just reaches the start, and below it if it doesn't" {
+  (rise, below_ball) = each((89, 1), (90, 0), (91, 0), (95, 0))
+  picture = red_track(7, rise, "F R1 E R2 G R3 H R4")
+  lines = picture.lines()
+  ball = lines.find_where(line => line.starts_with("o")) else panic("the ball is shown")
+  expect lines.find_where(line => line.size == 36) == ball + below_ball
+}
+
+test "a 10 cm rise goes up" {
+  expect red_track(7, 10, "H R1") == """
+    o  Red
+    '--________-........................
+    """
+}
+
+test "a 10 cm slope goes down after a rise" {
+  expect red_track(3, 19, "H R1 F R2") == """
+    o  Red
+    '--_____-----------_................
+    """
+  expect red_track(3, 9, "H R1 F R2").ends_with("_______\n                   '................")
+  expect red_track(3, 29, "H R1 F R2").ends_with("'''''''-................")
+}
