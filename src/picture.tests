@@ -134,3 +134,63 @@ test "a 10 cm slope goes down after a rise" {
   expect red_track(3, 9, "H R1 F R2").ends_with("_______\n                   '................")
   expect red_track(3, 29, "H R1 F R2").ends_with("'''''''-................")
 }
+
+// Checks what a player can tell of each piece from its marks.
+fn expect_true_shapes(game: Game, side: Side) {
+  picture = ramps(game)
+  lines = picture.lines()
+  var depth = launch_drop
+  for section, held in game.layout(side) {
+    piece = game.pieces[held else panic("the ramp is full")]
+    depth += piece.descent()
+    shown = List.filled_by(8, column => shown_depth(lines, side, 4 + 8 * section + column))
+    match piece {
+      :slope(_) => expect shown[7] > shown[0] and shown.is_sorted()
+      :flat => expect shown.min() == shown.max()
+      :hump(_) => expect shown[3] < shown[0] and shown[7] == shown[0]
+      :rise(height) => {
+        expect (shown[7] < 0) == (depth <= 0)
+        expect shown.reversed().is_sorted()
+        if height >= 10 { expect shown[7] < shown[0] }
+      }
+    }
+  }
+}
+
+// Every other kind and height of piece that a box can hold.
+fn other_pieces() -> List<Piece> {
+  var pieces: List<Piece> = [:flat]
+  for height in 10..=120 by 10 { pieces.push(:slope(height)) }
+  for height in 10..=35 by 5 { pieces.push(:hump(height)) }
+  pieces
+}
+
+test "with any rise in any slot, each piece shows its shape, and the rise if it reaches the start" {
+  side = each(Side.all)
+  var ids: [deal.PieceId; sections] = [0, 1, 2, 3]
+  ids[each(0..sections)] = 7
+  for other in other_pieces() {
+    for rise in 1..=100 {
+      expect_true_shapes(one_ramp(deal.with_rise([other; 10], rise), side, ids), side)
+    }
+  }
+}
+
+fn one_ramp(pieces: deal.Deal, side: Side, ids: [deal.PieceId; sections]) -> Game {
+  var game = Game(pieces, :red)
+  for section, id in ids {
+    game = game.after(:offer(id)).after(:place(Slot { side, section }))
+  }
+
+  game
+}
+
+test "with no rise, a slope's marks are those for the middles of its columns" {
+  for height in 10..=120 by 10 {
+    picture = ramps(one_ramp([:slope(height); 10], :red, [0, 1, 2, 3]))
+    for column in 0..32 {
+      middle = launch_drop + height * (2 * column + 1) / 16
+      expect shown_depth(picture.lines(), :red, 4 + column) == middle.round_up(10) - 5
+    }
+  }
+}
