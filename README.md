@@ -39,7 +39,8 @@ race and practice use the same box. The first line names it, so that you can set
 A rise may go in any free slot. If its top is level with the start, or higher, the ball stalls on
 it, even in the last slot. The launch drops only 30 cm, so a rise of 30 cm or more always stalls a
 ball in R1 or B1, and a lower one can leave it too slow for a hump further on. Track that a rise
-lifts above the start is still drawn, with the ball, `o`, at the top of the launch.
+lifts above the start is still drawn, with the ball, `o`, at the top of the launch. A rise's last
+mark is in the ball's line, or above it, exactly when the rise reaches the start.
 
 If the loser stalls on a hump that it would have cleared with a flat in the rise's place, the report
 names the rise as the deciding piece. If the hump was too high anyway, the report says so.

@@ -483,8 +483,8 @@ test "the race's picture goes down to 250 cm, and up again on a rise" with scena
           '_                                      ''''--------------''''--__
             '_                                                              ''--__
               '_
-                '_
-                  '-                    -'
+                '_                       _
+                  '-                    -
                     '-_              _-'
                        '_    __    _'
                          ''''  ''''

@@ -14,7 +14,7 @@ const gutter = 4
 const marks = "'-_"
 const cm_per_mark = 10
 
-// The track's depth in the middle of one column. A free slot is drawn level, in dots.
+// The track's depth in one column. A free slot is drawn level, in dots.
 data Point { depth: Int, is_built: Bool }
 
 pub fn ramps(game: Game) -> Text {
@@ -65,11 +65,14 @@ fn outline(game: Game, side: Side) -> List<Point> {
   points
 }
 
+// A column shows the depth in its middle, but the last shows where the piece ends. Its middle could
+// fall a mark short, and hide a gentle slope, or that a rise reaches the start.
 fn piece_outline(piece: Piece, top: Int, columns: Int) -> List<Point> {
   crest = if piece is :hump(height) { height } else { 0 }
   List.filled_by(columns, column => {
     from_edge = min(column, columns - 1 - column)
-    fall = piece.descent() * (2 * column + 1) / (2 * columns)
+    half_columns = if column == columns - 1 { 2 * columns } else { 2 * column + 1 }
+    fall = piece.descent() * half_columns / (2 * columns)
     climb = crest * from_edge / (columns / 2 - 1)
     Point { depth: top + fall - climb, is_built: true }
   })

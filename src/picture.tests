@@ -36,8 +36,8 @@ fn drawn(rise: RiseHeight, moves: Str) -> Text {
 test "a rise is drawn as a slope the other way, with the dip before it" {
   expect drawn(100, "A R1 H R2") == """
     o  Red                                  o  Blue
-    '--_                ................    '--_................................
-        '-            -'
+    '--_               _................    '--_................................
+        '-            -
           '-_      _-'
              '_  _'
                ''
@@ -51,7 +51,7 @@ test "track that a rise lifts above the start is drawn above the ball" {
   expect drawn(100, "H B1 I B2 A B4 J R1") == """
        Red                                     Blue
                                                            __
-                                                       _--'  '--........_
+                                                       ---'  '--........_
                                                      _'                  '_
     o                                       o     _-'                      '-_
     '--__-'^^'-_........................    '--__-                            -_
@@ -91,7 +91,8 @@ test "a ramp with a rise is shown whole, with each mark near the track's true de
       piece = held.map(id => game.pieces[id]) else :flat
       for column in 0..8 {
         arch = if piece is :hump(height) { height * min(column, 7 - column) / 3 } else { 0 }
-        real = depth + piece.descent() * (2 * column + 1) / 16 - arch
+        fall = if column == 7 { piece.descent() } else { piece.descent() * (2 * column + 1) / 16 }
+        real = depth + fall - arch
 
         // A mark stands for 10 cm, and a dot for its whole row.
         shown = shown_depth(lines, side, 4 + 8 * section + column)
