@@ -195,3 +195,10 @@ test "with no rise, a slope's marks are those for the middles of its columns" {
     }
   }
 }
+
+test "a rise that's too low for the scale ends in a slash" {
+  expect red_track(7, each(1, 9), "H R1") == """
+    o  Red
+    '--________/........................
+    """
+}
