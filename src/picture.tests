@@ -61,18 +61,24 @@ test "track that a rise lifts above the start is drawn above the ball" {
     """
 }
 
-// Reads a depth off the picture, as a player would, counting rows down from the ball.
-fn shown_depth(lines: [Str], side: Side, column: Int) -> Int {
+// Reads a column's mark off the picture, with its row, counting down from the one below the ball.
+fn shown_mark(lines: [Str], side: Side, column: Int) -> (u8, Int) {
   ball = lines.find_where(line => line.starts_with("o")) else panic("the ball is shown")
-  var depths = List<Int>()
+  var found = List<(u8, Int)>()
   for at in 1..lines.size - 3 {
     mark = lines[at].get(Int(side) * 40 + column) else continue
-    third = "'-_".find(if mark == '.' { '-' } else { mark }) else continue
-    depths.push(30 * (at - ball - 1) + 10 * third + 5)
+    if mark != ' ' { found.push((mark, at - ball - 1)) }
   }
 
-  [depth] = depths else panic("each column has one mark")
-  depth
+  [only] = found else panic("each column has one mark")
+  only
+}
+
+// Reads a depth as a player would. A dot or a slash is taken for the middle of its row.
+fn shown_depth(lines: [Str], side: Side, column: Int) -> Int {
+  (mark, row) = shown_mark(lines, side, column)
+  third = "'-_".find(if mark is '.' | '/' { '-' } else { mark }) else panic("it's a mark for track")
+  30 * row + 10 * third + 5
 }
 
 test "a ramp with a rise is shown whole, with each mark near the track's true depth" (
@@ -94,9 +100,10 @@ test "a ramp with a rise is shown whole, with each mark near the track's true de
         fall = if column == 7 { piece.descent() } else { piece.descent() * (2 * column + 1) / 16 }
         real = depth + fall - arch
 
-        // A mark stands for 10 cm, and a dot for its whole row.
+        // A mark stands for 10 cm, and a dot or a low rise's slash for its whole row.
         shown = shown_depth(lines, side, 4 + 8 * section + column)
-        expect (shown - real).abs() <= if held is none { 15 } else { 5 }
+        is_slash = column == 7 and piece is :rise(1..=9)
+        expect (shown - real).abs() <= if held is none or is_slash { 15 } else { 5 }
       }
 
       depth += piece.descent()
@@ -145,14 +152,17 @@ fn expect_true_shapes(game: Game, side: Side) {
     piece = game.pieces[held else panic("the ramp is full")]
     depth += piece.descent()
     shown = List.filled_by(8, column => shown_depth(lines, side, 4 + 8 * section + column))
+    (last_mark, last_row) = shown_mark(lines, side, 4 + 8 * section + 7)
+    expect 30 * last_row < depth <= 30 * last_row + 30
+    expect (last_mark == '/') == (piece is :rise(1..=9))
     match piece {
       :slope(_) => expect shown[7] > shown[0] and shown.is_sorted()
       :flat => expect shown.min() == shown.max()
       :hump(_) => expect shown[3] < shown[0] and shown[7] == shown[0]
-      :rise(height) => {
+      :rise(_) => {
         expect (shown[7] < 0) == (depth <= 0)
-        expect shown.reversed().is_sorted()
-        if height >= 10 { expect shown[7] < shown[0] }
+        expect shown[..7].reversed().is_sorted()
+        expect last_mark == '/' or (shown[7] < shown[0] and shown[7] <= shown[6])
       }
     }
   }
