@@ -19,8 +19,8 @@ None.
 10. Without `--rise`, nothing that a game plays or prints is affected by there being such a piece.
 11. The report never blames a hump for a stall on it that a flat in the rise's place would have
     prevented.
-12. The picture has one mark in each column. A rise's last mark is in the ball's line or above it
-    exactly when the rise ends level with the start or higher.
+12. The picture has one mark in each column, and draws no slope or rise like a flat. A rise's last
+    mark is in the ball's line or above it exactly when the rise ends level with the start or higher.
 
 ## Other rules
 - A box holds six different slopes, two flats and two different humps, so two pieces are left over.
@@ -33,7 +33,8 @@ None.
   35 cm hump can do that, and about one box in six has it. After a rise, any hump may.
 - A ramp with a rise is drawn at its true height, in extra rows if it goes above the start. The ball
   stays at the top of the launch. On a ramp with no rise, a crest that reaches the start is a `^`.
-- A piece's last mark shows the height at which it ends.
+- A piece's last mark shows the height at which it ends. For a rise of 1 to 9 cm, it's a `/` in that
+  height's row.
 - Each straight stretch is timed to the microsecond, and the totals decide a race, even where exact
   physics would just reverse it. A dead heat is a draw, and so are two stalls.
 - A lead counts only where a section ends.

@@ -42,6 +42,9 @@ ball in R1 or B1, and a lower one can leave it too slow for a hump further on. T
 lifts above the start is still drawn, with the ball, `o`, at the top of the launch. A rise's last
 mark is in the ball's line, or above it, exactly when the rise reaches the start.
 
+The picture shows heights in steps of 10 cm. A rise of 1 to 9 cm is too low for that scale, so it's
+drawn level, with a `/` for its last mark: `_______/`.
+
 If the loser stalls on a hump that it would have cleared with a flat in the rise's place, the report
 names the rise as the deciding piece. If the hump was too high anyway, the report says so.
 
@@ -137,6 +140,9 @@ they give an answer, but not that they always give one.
 - The order of a turning point's list, when a retry is offered, and that a report takes under three
   seconds.
 - The deal, the deciding piece when both balls finish, and where the winner took the lead.
+- That a hint says why exactly when it advises the slot with fewer wins.
+- That the picture draws no slope or rise like a flat, and shows whether a rise reaches the start.
+  That's tried with every height of rise in every slot.
 - Reading what's typed, the loop that joins the moves into a game, and all that's printed. One test
   plays random games through the whole program, and checks that the race and its report are for the
   pieces that the screen showed.

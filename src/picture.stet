@@ -14,8 +14,9 @@ const gutter = 4
 const marks = "'-_"
 const cm_per_mark = 10
 
-// The track's depth in one column. A free slot is drawn level, in dots.
-data Point { depth: Int, is_built: Bool }
+// The track's depth in one column. A free slot is drawn level, in dots. A rise that's too low to
+// change its mark ends in a slash.
+data Point { depth: Int, is_built: Bool, ends_low_rise: Bool = false }
 
 pub fn ramps(game: Game) -> Text {
   top = min(top_row(game, :red), top_row(game, :blue))
@@ -69,12 +70,14 @@ fn outline(game: Game, side: Side) -> List<Point> {
 // fall a mark short, and hide a gentle slope, or that a rise reaches the start.
 fn piece_outline(piece: Piece, top: Int, columns: Int) -> List<Point> {
   crest = if piece is :hump(height) { height } else { 0 }
+  is_low_rise = piece is :rise(height) and height < cm_per_mark
   List.filled_by(columns, column => {
+    is_last = column == columns - 1
     from_edge = min(column, columns - 1 - column)
-    half_columns = if column == columns - 1 { 2 * columns } else { 2 * column + 1 }
+    half_columns = if is_last { 2 * columns } else { 2 * column + 1 }
     fall = piece.descent() * half_columns / (2 * columns)
     climb = crest * from_edge / (columns / 2 - 1)
-    Point { depth: top + fall - climb, is_built: true }
+    Point { depth: top + fall - climb, is_built: true, ends_low_rise: is_low_rise and is_last }
   })
 }
 
@@ -86,6 +89,7 @@ fn Point.row(self) -> Int { @level().floor_div(marks.size) }
 fn Point.mark_in(self, row: Int, top: Int) -> Text {
   if row != max(@row(), top) { return " " }
   if not @is_built { return "." }
+  if @ends_low_rise { return "/" }
   if @row() < top { return "^" }
   "{Char(marks[@level().floor_mod(marks.size)])}"
 }
