@@ -115,3 +115,9 @@ two more small ones, both in the picture, and no race, report or hint had a wron
   who waits over six minutes, a line sent in parts, a non-blocking pipe, closed input, a full disk for
   the output, and the program piped into itself.
 - Setting up a random box again from the first line.
+
+## Since those reviews
+
+All that they found is closed. The three bugs in the picture are fixed, the report blames a rise for
+a stall that it caused, and a hint says why it advises the slot with fewer wins. The owner kept the
+stall on a rise that ends level with the start, and the rounding to the microsecond.
