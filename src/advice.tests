@@ -1,5 +1,5 @@
 import ./command
-import ./samples
+import ./samples { single_spaced }
 
 test "the tease names a slot on each ramp, if there's one" {
   open = samples.built([0, 1, 2, none], [3, none, 4, 5], picker: :blue).after(:offer(6))
@@ -13,7 +13,7 @@ test "the last hint gives the times of the real race" (seed: Int) {
   final = offered.after(offered.moves()[0]).race()
   times = Side.all.map(side => final.run(side).outcome.time().map(words.seconds) else "stalls")
   wins = if final.winner() == game.mover() { 1 } else { 0 }
-  expect hint(game).words().list().join(" ").ends_with("{times.join(" ")} {wins} of 1")
+  expect single_spaced(hint(game)).ends_with("{times.join(" ")} {wins} of 1")
 }
 
 test "a hint tells a certain stall from a possible one" {
@@ -25,8 +25,6 @@ test "a hint tells a certain stall from a possible one" {
   at_risk = hint(samples.built([none, 0, 1, 2], [3, 4, 5, none]).after(:offer(6)))
   expect at_risk.ends_with("it may stall\n")
 }
-
-fn single_spaced(text: Str) -> Text { text.words().list().join(" ") }
 
 test "a hint names the computer's own move, and gives each choice's forecast for the asker" {
   for seed in 0..12 {

@@ -1,9 +1,4 @@
-import ./samples
-import ./track { Ramp }
-
-const steep: Ramp = [:slope(120), :slope(30), :slope(10), :flat]
-const straight: Ramp = [:slope(40); sections]
-const blocked: Ramp = [:hump(10), :hump(35), :flat, :flat]
+import ./samples { blocked, steep, straight }
 
 test "the verdict names the winner, and nobody else" (final: Race) {
   for side in Side.all {

@@ -4,7 +4,7 @@ import ./commentary
 import ./history { History }
 import ./race { Race }
 import ./report
-import ./samples
+import ./samples { single_spaced }
 import ./track { Height, Piece }
 import ./turning_point
 import ./words
@@ -436,7 +436,7 @@ test "--help explains --rise" with scenarios {
 fn report_row(output: Str, slot: Str) -> Text {
   lines = output.lines()
   row = lines.first_where(line => line.starts_with(slot)) else panic("the slot has a row")
-  row.words().list().join(" ")
+  single_spaced(row)
 }
 
 test "a rise is offered, raced and reported, and is in the return race's box" with scenarios {
@@ -505,7 +505,7 @@ test "the level sets where the computer places a rise" with scenarios {
 
 test "a hint weighs keeping a rise against giving it" with scenarios {
   with_tool(() => {
-    output = play("--box 7 --rise 10 --blue human", "H hint").words().list().join(" ")
+    output = single_spaced(play("--box 7 --rise 10 --blue human", "H hint"))
     expect output.contains("The computer would choose B1.")
     expect output.contains("Keep it, in R4 1.908 s 1.919 s ")
     expect output.contains("Give it, in B1 1.919 s 2.365 s ")

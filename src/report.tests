@@ -1,9 +1,5 @@
-import ./samples
 import ./game
-
-const steep: Ramp = [:slope(120), :slope(30), :slope(10), :flat]
-const straight: Ramp = [:slope(40); sections]
-const blocked: Ramp = [:hump(10), :hump(35), :flat, :flat]
+import ./samples { blocked, steep, straight }
 
 test "a stall is put down to its hump" {
   text = report(Race { red: straight, blue: blocked })

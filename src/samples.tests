@@ -1,10 +1,18 @@
-// Games for the other tests to start from.
+// The ramps, games and helpers that the other tests share.
 import random
 import ./command
 import ./deal { Deal, PieceId, RiseHeight }
 import ./game { Game }
 import ./history { History }
 import ./race { Side, Slot }
+import ./track { Ramp, sections }
+
+// These two end at the same depth. The steep one is longer and starts behind, but wins.
+pub const steep: Ramp = [:slope(120), :slope(30), :slope(10), :flat]
+pub const straight: Ramp = [:slope(40); sections]
+
+// The ball gets over the first hump, and stalls on the second.
+pub const blocked: Ramp = [:hump(10), :hump(35), :flat, :flat]
 
 pub type Turns = Int where 0 <= it <= 8
 
@@ -62,3 +70,6 @@ pub fn typed(start: Game, moves: Str) -> History {
 
   history
 }
+
+// For reading a table without its padding.
+pub fn single_spaced(text: Str) -> Text { text.words().list().join(" ") }
