@@ -1,5 +1,37 @@
-import ./deal { RiseHeight }
+import ./deal { Deal, RiseHeight }
 import ./samples
+
+// The game after these moves, with these pieces and any rise in the box.
+fn game_after(moves: Str, pieces: Deal = samples.pieces, rise: RiseHeight? = none) -> Game {
+  samples.typed(Game(deal.with_rise(pieces, rise), :blue), moves).game()
+}
+
+// Red's half of the picture, without the captions.
+fn red_half(game: Game) -> Text {
+  picture = ramps(game)
+  lines = picture.lines()
+  lines[..lines.size - 3].map(line => "{line.first_bytes(40).trim_end()}").join("\n")
+}
+
+// Reads a column's mark off the picture, with its row, counting down from the one below the ball.
+fn shown_mark(lines: [Str], side: Side, column: Int) -> (u8, Int) {
+  ball = lines.find_where(line => line.starts_with("o")) else panic("the ball is shown")
+  var found = List<(u8, Int)>()
+  for at in 1..lines.size - 3 {
+    mark = lines[at].get(Int(side) * 40 + column) else continue
+    if mark != ' ' { found.push((mark, at - ball - 1)) }
+  }
+
+  [only] = found else panic("each column has one mark")
+  only
+}
+
+// Reads a depth as a player would. A dot or a slash is taken for the middle of its row.
+fn shown_depth(lines: [Str], side: Side, column: Int) -> Int {
+  (mark, row) = shown_mark(lines, side, column)
+  third = "'-_".find(if mark is '.' | '/' { '-' } else { mark }) else panic("it's a mark for track")
+  30 * row + 10 * third + 5
+}
 
 test "half-built ramps" {
   expect ramps(samples.built([0, none, 8, 4], [9, 3, 6, none])) == """
@@ -29,12 +61,8 @@ test "any ramps fit in 80 columns, with one mark in each of their own" (
   }
 }
 
-fn drawn(rise: RiseHeight, moves: Str) -> Text {
-  ramps(samples.typed(Game(deal.with_rise(samples.pieces, rise), :red), moves).game())
-}
-
 test "a rise is drawn as a slope the other way, with the dip before it" {
-  expect drawn(100, "A R1 H R2") == """
+  expect ramps(game_after("A R1 H R2", rise: 100)) == """
     o  Red                                  o  Blue
     '--_               _................    '--_................................
         '-            -
@@ -48,7 +76,7 @@ test "a rise is drawn as a slope the other way, with the dip before it" {
 }
 
 test "track that a rise lifts above the start is drawn above the ball" {
-  expect drawn(100, "H B1 I B2 A B4 J R1") == """
+  expect ramps(game_after("H B1 I B2 A B4 J R1", rise: 100)) == """
        Red                                     Blue
                                                            __
                                                        ---'  '--........_
@@ -59,26 +87,6 @@ test "track that a rise lifts above the start is drawn above the ball" {
         |hump   |(free) |(free) |(free)         |rise   |hump   |(free) |slope
         |40     |       |       |               |100    |20     |       |100
     """
-}
-
-// Reads a column's mark off the picture, with its row, counting down from the one below the ball.
-fn shown_mark(lines: [Str], side: Side, column: Int) -> (u8, Int) {
-  ball = lines.find_where(line => line.starts_with("o")) else panic("the ball is shown")
-  var found = List<(u8, Int)>()
-  for at in 1..lines.size - 3 {
-    mark = lines[at].get(Int(side) * 40 + column) else continue
-    if mark != ' ' { found.push((mark, at - ball - 1)) }
-  }
-
-  [only] = found else panic("each column has one mark")
-  only
-}
-
-// Reads a depth as a player would. A dot or a slash is taken for the middle of its row.
-fn shown_depth(lines: [Str], side: Side, column: Int) -> Int {
-  (mark, row) = shown_mark(lines, side, column)
-  third = "'-_".find(if mark is '.' | '/' { '-' } else { mark }) else panic("it's a mark for track")
-  30 * row + 10 * third + 5
 }
 
 test "a ramp with a rise is shown whole, with each mark near the track's true depth" (
@@ -111,36 +119,30 @@ test "a ramp with a rise is shown whole, with each mark near the track's true de
   }
 }
 
-// Red's half of the picture for `--box` and `--rise`, without the captions.
-fn red_track(box: Int, rise: RiseHeight, moves: Str) -> Text {
-  opening = Game(deal.with_rise(samples.opening(box).pieces, rise), :blue)
-  picture = ramps(samples.typed(opening, moves).game())
-  lines = picture.lines()
-  lines[..lines.size - 3].map(line => "{line.first_bytes(40).trim_end()}").join("\n")
-}
-
 test "a rise ends in the ball's line if it just reaches the start, and below it if it doesn't" {
   (rise, below_ball) = each((89, 1), (90, 0), (91, 0), (95, 0))
-  picture = red_track(7, rise, "F R1 E R2 G R3 H R4")
+  picture = red_half(game_after("F R1 E R2 G R3 H R4", samples.box(7), rise))
   lines = picture.lines()
   ball = lines.find_where(line => line.starts_with("o")) else panic("the ball is shown")
   expect lines.find_where(line => line.size == 36) == ball + below_ball
 }
 
 test "a 10 cm rise goes up" {
-  expect red_track(7, 10, "H R1") == """
+  expect red_half(game_after("H R1", samples.box(7), rise: 10)) == """
     o  Red
     '--________-........................
     """
 }
 
 test "a 10 cm slope goes down after a rise" {
-  expect red_track(3, 19, "H R1 F R2") == """
+  expect red_half(game_after("H R1 F R2", samples.box(3), rise: 19)) == """
     o  Red
     '--_____-----------_................
     """
-  expect red_track(3, 9, "H R1 F R2").ends_with("_______\n                   '................")
-  expect red_track(3, 29, "H R1 F R2").ends_with("'''''''-................")
+  expect red_half(game_after("H R1 F R2", samples.box(3), rise: 9))
+    .ends_with("_______\n                   '................")
+  expect red_half(game_after("H R1 F R2", samples.box(3), rise: 29))
+    .ends_with("'''''''-................")
 }
 
 // Checks what a player can tell of each piece from its marks.
@@ -178,27 +180,20 @@ fn other_pieces() -> List<Piece> {
 
 test "with any rise in any slot, each piece shows its shape, and the rise if it reaches the start" {
   side = each(Side.all)
-  var ids: [deal.PieceId; sections] = [0, 1, 2, 3]
-  ids[each(0..sections)] = 7
+  var letters = ["A", "B", "C", "D"]
+  letters[each(0..sections)] = "H"
+  turns =
+    List.filled_by(sections, section => "{letters[section]} {words.slot(Slot { side, section })}")
   for other in other_pieces() {
     for rise in 1..=100 {
-      expect_true_shapes(one_ramp(deal.with_rise([other; 10], rise), side, ids), side)
+      expect_true_shapes(game_after(turns.join(" "), [other; 10], rise), side)
     }
   }
 }
 
-fn one_ramp(pieces: deal.Deal, side: Side, ids: [deal.PieceId; sections]) -> Game {
-  var game = Game(pieces, :red)
-  for section, id in ids {
-    game = game.after(:offer(id)).after(:place(Slot { side, section }))
-  }
-
-  game
-}
-
 test "with no rise, a slope's marks are those for the middles of its columns" {
   for height in 10..=120 by 10 {
-    picture = ramps(one_ramp([:slope(height); 10], :red, [0, 1, 2, 3]))
+    picture = ramps(game_after("A R1 B R2 C R3 D R4", [:slope(height); 10]))
     for column in 0..32 {
       middle = launch_drop + height * (2 * column + 1) / 16
       expect shown_depth(picture.lines(), :red, 4 + column) == middle.round_up(10) - 5
@@ -207,7 +202,7 @@ test "with no rise, a slope's marks are those for the middles of its columns" {
 }
 
 test "a rise that's too low for the scale ends in a slash" {
-  expect red_track(7, each(1, 9), "H R1") == """
+  expect red_half(game_after("H R1", samples.box(7), rise: each(1, 9))) == """
     o  Red
     '--________/........................
     """

@@ -54,11 +54,14 @@ pub fn played(seed: Int, turns: Turns, rise: RiseHeight? = none) -> Game {
   state
 }
 
-// The game that `--box` and `--first` start.
-pub fn opening(box: Int, first: Side = :blue) -> Game {
-  var rng = random.new(box)
-  Game(deal.deal(edit rng), first)
+// The pieces that `--box` deals.
+pub fn box(number: Int) -> Deal {
+  var rng = random.new(number)
+  deal.deal(edit rng)
 }
+
+// The game that `--box` and `--first` start.
+pub fn opening(number: Int, first: Side = :blue) -> Game { Game(box(number), first) }
 
 // Plays both builders' moves, which are written with spaces between them.
 pub fn typed(start: Game, moves: Str) -> History {
