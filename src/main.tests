@@ -1,6 +1,7 @@
 // These tests run the real main on a simulated machine.
 import server/scenarios { run_command, start_command }
 import ./commentary
+import ./games
 import ./history { History }
 import ./race { Race }
 import ./report
@@ -22,12 +23,9 @@ fn play(arguments: Str, typed: Str) -> Text {
 
 const two_people = "--box 1 --blue human"
 
-// Red gets the four steepest slopes, and Blue the flats and the two gentlest.
-const lopsided_game = "a r1 b r2 c r3 d r4 g b1 h b2 e b3 f"
-
 test "two people play to the end, and read the report" with scenarios {
   with_tool(() => {
-    output = play(two_people, "{lopsided_game} y")
+    output = play(two_people, "{games.lopsided} y")
     expect output.contains("Blue, which piece do you offer? (A B C D E F G H I J)\nBlue offers A,")
     expect output.contains("Red, where does G go? (B1 B2 B3 B4)\nRed gives Blue the flat, in B1.")
     expect output.contains("Blue keeps the flat, in B2.")
@@ -36,10 +34,17 @@ test "two people play to the end, and read the report" with scenarios {
   })
 }
 
+test "a game goes the same way in lower case" with scenarios {
+  typed = "{games.slip_in_turn_5} Y N Y {games.close_return} QUIT"
+  with_tool(() => {
+    expect play(two_people, typed.lower_ascii()) == play(two_people, typed)
+  })
+}
+
 test "the report is only for the curious" with scenarios {
   ending = each("", " n", " maybe no", " quit")
   with_tool(() => {
-    output = play(two_people, lopsided_game + ending)
+    output = play(two_people, games.lopsided + ending)
     expect output.contains("\nRed wins by ") and not output.contains("Speed in")
   })
 }
@@ -95,21 +100,19 @@ test "the computer teases, gives a hint, and beats a player who takes whatever i
 
 test "the return race has the same box, and the other side picks first" with scenarios {
   with_tool(() => {
-    mirror_image = "a b1 b b2 c b3 d b4 g r1 h r2 e r3 f"
-    output = play(two_people, "{lopsided_game} n y {mirror_image} n")
+    mirror_image = "A B1 B B2 C B3 D B4 G R1 H R2 E R3 F"
+    output = play(two_people, "{games.lopsided} n y {mirror_image} n")
     expect output.contains("Blue offers A") and output.contains("Red offers A")
     expect output.contains("The match is drawn!\n")
-    expect play(two_people, "{lopsided_game} n y {lopsided_game}")
+    expect play(two_people, "{games.lopsided} n y {games.lopsided}")
       .contains("Red takes the match!\n")
-    expect play(two_people, "{lopsided_game} n n").count("Turn 1 of 8") == 1
+    expect play(two_people, "{games.lopsided} n n").count("Turn 1 of 8") == 1
   })
 }
 
 test "a match that's won by less than a millisecond shows the wider win" with scenarios {
-  first_game = "b r1 j r2 c r3 g r4 a b1 d b2 i b3 h"
-  return_game = "b r1 j r2 a r3 c r4 e b1 g b2 f b3 d"
   with_tool(() => {
-    expect play(two_people, "{first_game} n y {return_game}").contains("""
+    expect play(two_people, "{games.slip_in_turn_5} n y {games.close_return}").contains("""
       First race:  Blue wins by 0.099469 s, in 1.659 s.
       Return race: Red wins by 0.098875 s, in 1.798 s.
       Blue takes the match!
@@ -119,10 +122,10 @@ test "a match that's won by less than a millisecond shows the wider win" with sc
 
 test "quit ends the program at any question" with scenarios {
   with_tool(() => {
-    expect play(two_people, "{lopsided_game} quit y").ends_with("report? (Y/n)\nGoodbye.\n")
-    expect play(two_people, "{lopsided_game} n quit").ends_with("box? (Y/n)\nGoodbye.\n")
+    expect play(two_people, "{games.lopsided} quit y").ends_with("report? (Y/n)\nGoodbye.\n")
+    expect play(two_people, "{games.lopsided} n quit").ends_with("box? (Y/n)\nGoodbye.\n")
 
-    lost = "b r1 j r2 c r3 g r4 a b1 d b2 i b3 h y"
+    lost = "{games.slip_in_turn_5} y"
     expect play(two_people, "{lost} quit y").ends_with("turn 5? (Y/n)\nGoodbye.\n")
     expect play(two_people, "{lost} y quit y").ends_with("(B1 B2 B3 B4)\nGoodbye.\n")
   })
@@ -140,10 +143,10 @@ test "each race gets its own report and verdict, and an empty answer is a yes" w
   }
 
   with_tool(() => {
-    return_game = "a b1 b b2 c b3 d r1 e r2 g r3 i r4 j"
-    first_ending = ending_of(samples.typed(samples.opening(1), "{lopsided_game} b4"))
-    second_ending = ending_of(samples.typed(samples.opening(1, :red), "{return_game} b4"))
-    output = play(two_people, "{lopsided_game}\n\n\n{return_game}\n\n")
+    return_game = "A B1 B B2 C B3 D R1 E R2 G R3 I R4 J"
+    first_ending = ending_of(samples.finished(samples.opening(1), games.lopsided))
+    second_ending = ending_of(samples.finished(samples.opening(1, :red), return_game))
+    output = play(two_people, "{games.lopsided}\n\n\n{return_game}\n\n")
     (before, some(after)) =
       output.cut_text("Red had the last pick.") else panic("a return race is offered")
     expect before.ends_with(
@@ -208,14 +211,14 @@ test "the computer builds for just the sides that it's given, and only it teases
     expect as_blue.count("Blue, wh") == 2 and not as_blue.contains("Red, wh")
     expect as_blue.count("Will you keep it") == 1 and as_blue.contains("?\"\nBlue, where does ")
 
-    together = play(two_people, lopsided_game)
+    together = play(two_people, games.lopsided)
     expect together.contains("share the keyboard") and not together.contains("Will you keep it")
   })
 }
 
 test "an unclear answer is asked for again" with scenarios {
   with_tool(() => {
-    output = play(two_people, "{lopsided_game} maybe y")
+    output = play(two_people, "{games.lopsided} maybe y")
     expect output.count("Show the race report?") == 2 and output.contains("Speed in")
   })
 }
@@ -262,7 +265,7 @@ test "two people aren't told a level" with scenarios {
 
 test "the report ends with the offer that gave up a sure win" with scenarios {
   with_tool(() => {
-    output = play("--box 7", "B1 E B3 D R4 H R3 C y")
+    output = play("--box 7", "{games.loss_to_computer} y")
     expect output.contains("\nBlue wins by 0.114 s,")
     expect output.contains("""
       Red wins by 0.232 s.
@@ -274,7 +277,7 @@ test "the report ends with the offer that gave up a sure win" with scenarios {
 
 test "the report ends with the placing that gave up a sure win, even in turn 1" with scenarios {
   with_tool(() => {
-    output = play("--box 7 --blue human --level easy", "C B1 J R1 A B2 G R2 D B3 H R3 E B4 F y")
+    output = play("--box 7 --blue human --level easy", "{games.slip_in_turn_1} y")
     expect output.contains("\nBlue wins by 0.899 s,")
     expect output.contains("""
       Red gave up a sure win in turn 1, by placing C in B1.
@@ -299,7 +302,7 @@ const return_question =
 test "practice starts just before the turning point, and the hints then win it" with scenarios {
   turn_6 = samples.typed(samples.opening(7), "F B1 E B2 G B3 D B4 I R4").game()
   with_tool(() => {
-    output = play("--box 7", "B1 E B3 D R4 H R3 C y y A hint R2 hint B")
+    output = play("--box 7", "{games.loss_to_computer} y y A hint R2 hint B")
     (_, some(retry)) =
       output.cut_text("kept it: A B C\n\nTry again from turn 6? (Y/n)\n") else panic("it's offered")
     expect retry.starts_with(
@@ -315,17 +318,17 @@ test "a no to the report or to the retry leads on to the return race" with scena
   (answers, question) =
     each(("n", "Show the race report?"), ("y maybe n", "Try again from turn 6?"))
   with_tool(() => {
-    output = play("--box 7", "B1 E B3 D R4 H R3 C {answers}")
+    output = play("--box 7", "{games.loss_to_computer} {answers}")
     expect output.ends_with("{question} (Y/n)\n\n{return_question}\nGoodbye.\n")
     expect not output.contains(practice)
   })
 }
 
 test "practice can be retried, and changes nothing in the match" with scenarios {
-  counted = "B R1 J R2 C R3 G R4 A B1 D B2 I B3 H"
-  return_game = "B R1 J R2 A R3 C R4 E B1 G B2 F B3 D"
+  // The first retry goes on as `slip_in_turn_6` does, and the second is won.
+  retries = "y y B2 D B1 E B3 F y y {games.win_from_turn_6} n"
   with_tool(() => {
-    output = play(two_people, "{counted} y y B2 D B1 E B3 F y y H B1 E B3 I n y {return_game}")
+    output = play(two_people, "{games.slip_in_turn_5} {retries} y {games.close_return}")
     [game, retry, rest] = output.split_text(practice).list() else panic("there are two retries")
     expect game.ends_with("""
       Red gave up a sure win in turn 5, by placing A in B1.
@@ -358,7 +361,7 @@ fn first_question(output: Str) -> Text {
 
 test "the turning point of a practice can be a move that was carried over" with scenarios {
   with_tool(() => {
-    output = play("--box 11 --blue human", "D R1 F R2 H R3 B R4 C B1 E B2 I B3 J y y A B4 J y y")
+    output = play("--box 11 --blue human", "{games.dead_heat} y y A B4 J y y")
     [game, retry, rest] = output.split_text(practice).list() else panic("there are two retries")
     expect game.contains("\nIt's a dead heat")
     expect game.contains(
@@ -376,10 +379,9 @@ test "the turning point of a practice can be a move that was carried over" with 
 }
 
 test "after the return race's practice, the program ends with the match as it was" with scenarios {
-  return_game = "B R1 J R2 C R3 G R4 A B2 D B1 E B3 F"
+  typed = "{games.lopsided} n y {games.slip_in_turn_6} y\n\n{games.win_from_turn_6} n y"
   with_tool(() => {
-    output =
-      play("{two_people} --first red", "{lopsided_game} n y {return_game} y\n\nH B1 E B3 I n y")
+    output = play("{two_people} --first red", typed)
     (before, some(retry)) = output.cut_text(practice) else panic("an empty answer is a yes")
     expect before.count("=== The match ===") == 1 and not retry.contains("match")
     expect retry.contains("\nRed wins by 0.194 s,")
@@ -441,7 +443,7 @@ fn report_row(output: Str, slot: Str) -> Text {
 
 test "a rise is offered, raced and reported, and is in the return race's box" with scenarios {
   with_tool(() => {
-    output = play("--box 7 --rise 10 --blue human", "H R1 G B1 A R2 B B2 D R3 C B3 E R4 F y n y")
+    output = play("--box 7 --rise 10 --blue human", "{games.rise_first} y n y")
     expect output.contains("\nBlue offers H, the 10 cm rise.\n")
     expect output.contains("\nRed keeps the 10 cm rise, in R1.\n")
     expect output.contains("go!\n  1. Red heads uphill and Blue coasts. Blue is 0.052 s ahead.\n")
@@ -515,7 +517,7 @@ test "a hint weighs keeping a rise against giving it" with scenarios {
 
 test "a rise that's too high may still be placed, and stalls the ball" with scenarios {
   with_tool(() => {
-    output = play("--box 7 --rise 30 --blue human", "H R1 G B1 A R2 B B2 D R3 C B3 E R4 F y")
+    output = play("--box 7 --rise 30 --blue human", "{games.rise_first} y")
     expect output.contains("  1. Red stalls on a rise and Blue coasts.\n  2. Blue plunges.\n")
     expect output.contains("\nBlue finishes alone, and wins in 1.953 s!\n")
     expect output.contains("\nThe deciding piece was the 30 cm rise in R1.\n")

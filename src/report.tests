@@ -1,4 +1,5 @@
 import ./game
+import ./games
 import ./samples { blocked, steep, straight }
 
 test "a stall is put down to its hump" {
@@ -187,6 +188,6 @@ test "the deciding piece is in the costliest section to swap, and is the costlie
 
 test "in a draw with no turning point, neither builder had a sure win" {
   opening = game.Game([:flat; 10], each(Side.all))
-  history = samples.typed(opening, "A R1 B R2 C R3 D R4 E B1 F B2 G B3 H B4")
+  history = samples.finished(opening, games.in_order)
   expect ending(history, none) == "Red never had a sure win.\nBlue never had a sure win."
 }

@@ -74,5 +74,13 @@ pub fn typed(start: Game, moves: Str) -> History {
   history
 }
 
+// Plays a whole game, in which the last piece takes the last slot.
+pub fn finished(start: Game, moves: Str) -> History {
+  var history = typed(start, moves)
+  [last] = history.game().moves() else panic("one slot is left")
+  history.play(last)
+  history
+}
+
 // For reading a table without its padding.
 pub fn single_spaced(text: Str) -> Text { text.words().list().join(" ") }

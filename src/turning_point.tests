@@ -1,4 +1,5 @@
 import random
+import ./games
 import ./samples
 import ./words
 
@@ -9,24 +10,26 @@ fn found(history: History) -> (Int, Text)? {
 }
 
 test "a turning point can be the very first placing" {
-  history = samples.typed(samples.opening(7), "C B1 J R1 A B2 G R2 D B3 H R3 E B4 F R4")
+  history = samples.finished(samples.opening(7), games.slip_in_turn_1)
   expect found(history) == (1, "R1 R2 R3 R4 B2 B3 B4")
 }
 
 test "a turning point can be an offer" {
-  history = samples.typed(samples.opening(1), "B R1 J R2 C R3 G R4 A B2 D B1 E B3 F B4")
+  history = samples.finished(samples.opening(1), games.slip_in_turn_6)
   expect found(history) == (10, "F H I")
 }
 
 test "in a dead heat, it's the later of the two builders' mistakes" {
-  start = "D R1 F R2 H R3 B R4 C B1 E B2"
-  expect found(samples.typed(samples.opening(11), "{start} I B3 J B4")) == (12, "A G")
-  expect found(samples.typed(samples.opening(11), "{start} A B4 J B3")) == (10, "I")
+  expect found(samples.finished(samples.opening(11), games.dead_heat)) == (12, "A G")
+
+  // If Blue gets turn 7 right and wins, that leaves Red's mistake.
+  blue_wins = games.dead_heat.replace("I B3", "A B4")
+  expect found(samples.finished(samples.opening(11), blue_wins)) == (10, "I")
 }
 
 test "there's no turning point if nobody could ever win" {
   opening = Game([:flat; 10], :red)
-  expect find(samples.typed(opening, "A R1 B R2 C R3 D R4 E B1 F B2 G B3 H B4")) is none
+  expect find(samples.finished(opening, games.in_order)) is none
 }
 
 // Goes forward, and asks of every move whether its builder had a sure win before it and after it.
