@@ -2,7 +2,7 @@
 import server/scenarios { start_command }
 import ../game
 import ../games
-import ../main { play, two_people, with_tool }
+import ../main { play, return_question, two_people, with_tool }
 import ../screen
 
 test "two people play to the end, and read the report" with scenarios {
@@ -37,6 +37,17 @@ test "a mistake is explained, and costs no turn" with scenarios {
   })
 }
 
+test "a crest that reaches the start and a low rise can share a picture" with scenarios {
+  with_tool(() => {
+    expect play("--box 4 --rise 5 --blue human", "J R1 H B1").contains("""
+      === Turn 3 of 8 ===
+      o  Red                                  o  Blue
+      '--__-'^^'-_........................    '--________/........................
+          |R1
+      """)
+  })
+}
+
 test "a question is shown before its answer is read" with scenarios {
   with_tool(() => {
     process = start_command("--first red")
@@ -50,6 +61,14 @@ test "an unclear answer is asked for again" with scenarios {
   with_tool(() => {
     output = play(two_people, "{games.lopsided} maybe y")
     expect output.count("Show the race report?") == 2 and output.contains("Speed in")
+  })
+}
+
+test "a command doesn't answer a yes-or-no question" with scenarios {
+  with_tool(() => {
+    output = play("--box 7 --blue human", "{games.in_order} help board hint n")
+    questions = "\nShow the race report? (Y/n)\n".repeat(4)
+    expect output.ends_with("!\n{questions}\n{return_question}\nGoodbye.\n")
   })
 }
 

@@ -13,6 +13,18 @@ test "a hint weighs keeping a rise against giving it" with scenarios {
   })
 }
 
+test "once a ramp is full, a hint has one row, and no line after it" with scenarios {
+  with_tool(() => {
+    expect play("--box 7 --blue human", "A R1 B R2 C R3 D R4 E hint").contains("""
+      The computer would choose B4.
+        Over all completions  Red's mean  Blue's mean  Red wins
+        Give it, in B4           1.670 s      2.398 s  60 of 60
+
+      Red, where does E go?
+      """)
+  })
+}
+
 test "a late hint says why it advises the slot with fewer wins" with scenarios {
   with_tool(() => {
     expect play("--box 7 --blue human", "J B4 E R1 A B2 F R2 G hint").contains("""

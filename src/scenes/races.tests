@@ -139,3 +139,15 @@ test "a match that's won by less than a millisecond shows the wider win" with sc
       """)
   })
 }
+
+test "two wins by a stall draw the match, whatever their times" with scenarios {
+  return_game = "H B1 G R1 I R2 A B2 J R3 B B3 F R4 C"
+  with_tool(() => {
+    output = play("--box 7 --rise 30 --blue human", "{games.rise_first} n y {return_game}")
+    expect output.contains("""
+      First race:  Blue finishes alone, and wins in 1.953 s.
+      Return race: Red finishes alone, and wins in 2.636 s.
+      The match is drawn!\n
+      """)
+  })
+}

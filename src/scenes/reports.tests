@@ -70,6 +70,39 @@ test "a hump that's too high even without the rise is still the deciding piece" 
   })
 }
 
+test "a rise that comes after the stall isn't mentioned" with scenarios {
+  with_tool(() => {
+    output = play("--box 4 --rise 10 --blue human", "J R1 H R2 A R3 B R4 C B1 D B2 E B3 F y")
+    expect output.contains("""
+      The deciding piece was the 35 cm hump in R1.
+      The ball had dropped only 30 cm, so it climbed that far and rolled back.\n
+      """)
+
+    // The ramp has a rise, so the hump's crest is drawn at its true height.
+    (_, some(race)) = output.cut_text("=== The race ===") else panic("there's a race")
+    expect race.contains("\no      __  ") and not race.contains("^")
+  })
+}
+
+test "when both balls stall, there's no deciding piece, but there's a turning point"
+    with scenarios {
+  with_tool(() => {
+    output = play("--box 4 --rise 30 --blue human", "H R1 J B1 A R2 B B2 C R3 D B3 E R4 F y")
+    expect output.contains("""
+      3, 2, 1, go!
+        1. Red stalls on a rise and Blue stalls on a hump.
+      Neither ball finishes, so it's a draw!\n
+      """)
+    expect output.contains("""
+      In a draw, there's no deciding piece.
+      Blue gave up a sure win in turn 2, by placing J in B1.
+      What would have kept it: R2 R3 R4 B2 B3 B4
+
+      Try again from turn 2? (Y/n)\n
+      """)
+  })
+}
+
 test "the report ends with the offer that gave up a sure win" with scenarios {
   with_tool(() => {
     output = play("--box 7", "{games.loss_to_computer} y")
