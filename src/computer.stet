@@ -1,9 +1,10 @@
 // How the computer picks and places.
-import ./deal { PieceId }
 import ./endgame
 import ./forecast { Forecast }
 import ./game { Game, Move }
-import ./possible
+import ./good_play {
+  is_as_good, is_best_slot, is_faithful, is_late, is_merit, is_most_awkward, net_wins,
+}
 import ./race { Lead, Side, Slot }
 
 pub type Level = easy | medium | hard
@@ -25,44 +26,6 @@ pub fn is_endgame(game: Game) -> Bool { game.free_slots().size <= endgame_turns 
 // A slot for the piece on offer, and how the race looks once it's there.
 pub data Placement { slot: Slot, forecast: Forecast }
 
-// Whether the slot may be chosen, and the forecast is that of the ramps with the piece in it.
-spec fn is_faithful(placement: Placement, game: Game) -> Bool {
-  game.refusal(:place(placement.slot)) is none
-    and placement.forecast == forecast.forecast(game.after(:place(placement.slot)))
-    and placement.forecast.red.wins == possible.wins(game.after(:place(placement.slot)), :red)
-    and placement.forecast.blue.wins == possible.wins(game.after(:place(placement.slot)), :blue)
-}
-
-// The placer's wins less its losses, over all the final races with the piece on offer in this slot.
-spec fn net_wins(game: Game, slot: Slot) -> Int {
-  if game.refusal(:place(slot)) is not none { return 0 }
-  placed = game.after(:place(slot))
-  possible.wins(placed, game.mover()) - possible.wins(placed, game.mover().other())
-}
-
-// Whether the piece on offer may go into the slot, and no other would give the placer more.
-spec fn is_best_slot(game: Game, slot: Slot) -> Bool {
-  game.refusal(:place(slot)) is none and every other: Slot {
-    if game.refusal(:place(other)) is none { net_wins(game, other) <= net_wins(game, slot) }
-  }
-}
-
-// Whether some slot for this piece, once it's offered, would give the placer at least that much.
-spec fn leaves(game: Game, id: PieceId, at_least: Int) -> Bool {
-  game.refusal(:offer(id)) is none and any slot: Slot {
-    game.piece_at(slot) is none and net_wins(game.after(:offer(id)), slot) >= at_least
-  }
-}
-
-// Whether the piece may be offered, and any other would leave the placer with as much.
-spec fn is_most_awkward(game: Game, id: PieceId) -> Bool {
-  game.refusal(:offer(id)) is none and every other: PieceId {
-    every amount: Int {
-      if not game.is_used(other) and leaves(game, id, amount) { leaves(game, other, amount) }
-    }
-  }
-}
-
 // Ranks forecasts for one side by wins less losses, and then by the lead in mean time. Forecasts
 // for the same turn count equally many races.
 fn worth(outlook: Forecast, side: Side) -> (Int, Lead) {
@@ -82,7 +45,7 @@ pub fn choices(game: Game) -> List<Placement> {
     if game.piece_at(slot) is none {
       any choice in result {
         choice.slot.side == slot.side
-          and (game.turns_left() <= 4 or net_wins(game, slot) <= net_wins(game, choice.slot))
+          and (is_late(game) or net_wins(game, slot) <= net_wins(game, choice.slot))
       }
     }
   }
@@ -95,8 +58,7 @@ fn best_on_ramp(game: Game, side: Side) -> Placement? {
   claim if result is some(best) { is_faithful(best, game) and best.slot.side == side }
   claim every slot: Slot {
     if slot.side == side and game.piece_at(slot) is none {
-      result is some(best)
-        and (game.turns_left() <= 4 or net_wins(game, slot) <= net_wins(game, best.slot))
+      result is some(best) and (is_late(game) or net_wins(game, slot) <= net_wins(game, best.slot))
     }
   }
 
@@ -109,7 +71,7 @@ fn best_on_ramp(game: Game, side: Side) -> Placement? {
 fn best_of(placements: [Placement], game: Game) -> Placement? {
   proved require every placement in placements { is_faithful(placement, game) }
   claim if result is some(best) { placements.has(best) } else { placements.is_empty() }
-  claim if result is some(best) and game.turns_left() > 4 {
+  claim if result is some(best) and not is_late(game) {
     every other in placements { net_wins(game, other.slot) <= net_wins(game, best.slot) }
   }
 
@@ -122,36 +84,9 @@ fn best_of(placements: [Placement], game: Game) -> Placement? {
 
 fn best_placement(game: Game) -> Placement {
   claim is_faithful(result, game)
-  claim if game.turns_left() > 4 { is_best_slot(game, result.slot) }
+  claim if not is_late(game) { is_best_slot(game, result.slot) }
 
   best_of(choices(game), game) else panic("an unfinished game has a free slot")
-}
-
-// Whether the mover does at least as well by one move as by another, by the measure for this turn.
-spec fn is_as_good(game: Game, move: Move, other: Move) -> Bool {
-  if game.refusal(move) is not none or game.refusal(other) is not none { return false }
-  if game.turns_left() <= 4 { return endgame.is_as_good(game, move, other) }
-
-  match (move, other) {
-    (:offer(id), :offer(other_id)) => every amount: Int {
-      if leaves(game, id, amount) { leaves(game, other_id, amount) }
-    }
-    (:place(slot), :place(other_slot)) => net_wins(game, slot) >= net_wins(game, other_slot)
-    else => false
-  }
-}
-
-// What a move's merit means, apart from the lead in mean time that breaks a tie.
-spec fn is_merit(game: Game, move: Move, value: (Int, Lead)) -> Bool {
-  if game.refusal(move) is not none { return false }
-  if game.turns_left() <= 4 {
-    return value.0 == 0 and endgame.is_most(game.after(move), game.mover(), value.1)
-  }
-
-  match move {
-    :offer(id) => every amount: Int { leaves(game, id, amount) == (amount <= -value.0) }
-    :place(slot) => value.0 == net_wins(game, slot)
-  }
 }
 
 data Rated { move: Move, merit: (Int, Lead) }
@@ -229,10 +164,10 @@ pub fn best_move(game: Game) -> Move {
   require not game.is_complete()
 
   claim game.refusal(result) is none
-  claim if game.turns_left() <= 4 { endgame.is_perfect(game, result) }
+  claim if is_late(game) { endgame.is_perfect(game, result) }
 
   // Before that, it goes by who would really win each of the possible final races.
-  claim if game.turns_left() > 4 {
+  claim if not is_late(game) {
     match result {
       :offer(id) => is_most_awkward(game, id)
       :place(slot) => is_best_slot(game, slot)

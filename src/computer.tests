@@ -1,3 +1,4 @@
+import ./deal { PieceId }
 import ./samples
 import ./words
 
