@@ -26,12 +26,56 @@ pub fn is_endgame(game: Game) -> Bool { game.free_slots().size <= endgame_turns 
 // A slot for the piece on offer, and how the race looks once it's there.
 pub data Placement { slot: Slot, forecast: Forecast }
 
-// Ranks forecasts for one side by wins less losses, and then by the lead in mean time. Forecasts
-// for the same turn count equally many races.
-fn worth(outlook: Forecast, side: Side) -> (Int, Lead) {
+// What a move is worth to the mover: in the last turns, the lead that it can then force, and before
+// them, what the counts say.
+pub type Merit = forced(Lead) | counted(Counts)
+
+// Wins less losses come first, and the lead in mean time breaks a tie.
+pub data Counts { net_wins: Int, mean_lead: Lead }
+
+Counts is Ordered
+
+// Forecasts for the same turn count equally many races, so their counts can be compared.
+fn counts(outlook: Forecast, side: Side) -> Counts {
   own = outlook.prospects(side)
   rival = outlook.prospects(side.other())
-  (own.wins - rival.wins, race.lead(own.mean_time, rival.mean_time))
+  Counts { net_wins: own.wins - rival.wins, mean_lead: race.lead(own.mean_time, rival.mean_time) }
+}
+
+fn Merit.beats(self, other: Merit) -> Bool {
+  match (self, other) {
+    (:forced(own), :forced(rival)) => own > rival
+    (:counted(own), :counted(rival)) => own > rival
+    else => panic("the moves of one turn are all judged in the same way")
+  }
+}
+
+// Every slot and every offer is judged here. A forecast is slow to work out, so a caller that
+// already has the move's passes it as `known`.
+fn merit(game: Game, move: Move, known: Forecast? = none) -> Merit {
+  proved require game.refusal(move) is none
+  proved require if known is some(outlook) {
+    move is :place(slot) and is_faithful(Placement { slot, forecast: outlook }, game)
+  }
+
+  claim is_merit(game, move, result)
+
+  if is_endgame(game) { return :forced(endgame.lead_after(game, move)) }
+  :counted(counts(known else forecast_after(game, move), game.mover()))
+}
+
+// After an offer, that's once the placer has made the better choice.
+fn forecast_after(game: Game, move: Move) -> Forecast {
+  match move {
+    :offer(_) => best_placement(game.after(move)).forecast
+    :place(_) => forecast.forecast(game.after(move))
+  }
+}
+
+// Equal merits keep their order.
+fn best_first<T>(take judged: List<(T, Merit)>) -> List<(T, Merit)> {
+  judged.sort_with(((_, first), (_, second)) => first.beats(second))
+  judged
 }
 
 // The placer's pair of choices for the piece on offer: the best slot on their own ramp, and the
@@ -75,11 +119,16 @@ fn best_of(placements: [Placement], game: Game) -> Placement? {
     every other in placements { net_wins(game, other.slot) <= net_wins(game, best.slot) }
   }
 
-  if is_endgame(game) {
-    placements.max_by(placement => endgame.lead_after(game, :place(placement.slot)))
-  } else {
-    placements.max_by(placement => worth(placement.forecast, game.mover()))
+  judged = best_first(
+    placements.map(choice => (choice, merit(game, :place(choice.slot), known: choice.forecast)))
+  )
+  prove every (choice, value) in judged { is_merit(game, :place(choice.slot), value) }
+  prove every other in placements {
+    any (choice, _) in judged { choice == other }
   }
+
+  (best, _) = try judged.first()
+  best
 }
 
 fn best_placement(game: Game) -> Placement {
@@ -87,24 +136,6 @@ fn best_placement(game: Game) -> Placement {
   claim if not is_late(game) { is_best_slot(game, result.slot) }
 
   best_of(choices(game), game) else panic("an unfinished game has a free slot")
-}
-
-data Rated { move: Move, merit: (Int, Lead) }
-
-// What a move is worth to the mover. An offer is judged by the placer's better choice. In the last
-// turns no races are counted, and only the lead that can be forced matters.
-fn merit(game: Game, move: Move) -> (Int, Lead) {
-  proved require game.refusal(move) is none
-  claim is_merit(game, move, result)
-
-  if is_endgame(game) { return (0, endgame.lead_after(game, move)) }
-
-  outlook = match move {
-    :offer(_) => best_placement(game.after(move)).forecast
-    :place(_) => forecast.forecast(game.after(move))
-  }
-
-  worth(outlook, game.mover())
 }
 
 // The allowed moves, in the order that settles a tie. That's the prompt's order, except that before
@@ -127,14 +158,13 @@ fn ranking(game: Game) -> List<Move> {
 
   moves = candidates(game)
   prove every move: Move { moves.has(move) == (game.refusal(move) is none) }
-  var rated = moves.map(move => Rated { move, merit: merit(game, move) })
-  rated.sort_with((a, b) => a.merit > b.merit)
-  prove every entry in rated { is_merit(game, entry.move, entry.merit) }
-  prove every lower in 0..rated.size {
-    every higher in 0..=lower { is_as_good(game, rated[higher].move, rated[lower].move) }
+  judged = best_first(moves.map(move => (move, merit(game, move))))
+  prove every (move, value) in judged { is_merit(game, move, value) }
+  prove every lower in 0..judged.size {
+    every higher in 0..=lower { is_as_good(game, judged[higher].0, judged[lower].0) }
   }
 
-  rated.map(entry => entry.move)
+  judged.map(((move, _)) => move)
 }
 
 pub fn move_at(level: Level, game: Game) -> Move {

@@ -136,8 +136,8 @@ test "wins less losses count first, and a tie goes to the wider lead in mean tim
   ]
   for i in 1..worst_for_red_first.size {
     (worse, better) = (worst_for_red_first[i - 1], worst_for_red_first[i])
-    expect worth(worse, :red) < worth(better, :red)
-    expect worth(worse, :blue) > worth(better, :blue)
+    expect counts(worse, :red) < counts(better, :red)
+    expect counts(worse, :blue) > counts(better, :blue)
   }
 }
 
@@ -147,7 +147,7 @@ test "when every slot wins every race, the computer takes the quickest" {
   expect choices(game).map(choice => choice.slot.section) == [2, 3]
 }
 
-// Ranks a slot for the placer, without the computer's own `worth` or `race.lead`.
+// Ranks a slot for the placer, without the computer's own `counts` or `race.lead`.
 fn model_score(game: Game, move: Move) -> (Int, Int) {
   after = forecast.forecast(game.after(move))
   (own, rival) = if game.picker is :blue {

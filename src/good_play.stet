@@ -1,12 +1,12 @@
 // What it is for the computer to play well, as the claims in `computer` state it. None of this is
 // built.
-import ./computer { Placement }
+import ./computer { Merit, Placement }
 import ./deal { PieceId }
 import ./endgame
 import ./forecast
 import ./game { Game, Move }
 import ./possible
-import ./race { Lead, Slot }
+import ./race { Slot }
 
 // Whether the game is in its last four turns. The claims don't use `computer.is_endgame`, so that a
 // slip there can't change them too.
@@ -65,14 +65,15 @@ pub spec fn is_as_good(game: Game, move: Move, other: Move) -> Bool {
 }
 
 // What a move's merit means, apart from the lead in mean time that breaks a tie.
-pub spec fn is_merit(game: Game, move: Move, value: (Int, Lead)) -> Bool {
+pub spec fn is_merit(game: Game, move: Move, merit: Merit) -> Bool {
   if game.refusal(move) is not none { return false }
   if is_late(game) {
-    return value.0 == 0 and endgame.is_most(game.after(move), game.mover(), value.1)
+    return merit is :forced(lead) and endgame.is_most(game.after(move), game.mover(), lead)
   }
 
+  :counted(counts) = merit else return false
   match move {
-    :offer(id) => every amount: Int { leaves(game, id, amount) == (amount <= -value.0) }
-    :place(slot) => value.0 == net_wins(game, slot)
+    :offer(id) => every amount: Int { leaves(game, id, amount) == (amount <= -counts.net_wins) }
+    :place(slot) => counts.net_wins == net_wins(game, slot)
   }
 }
