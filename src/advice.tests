@@ -43,7 +43,7 @@ test "a hint names the computer's own move, and gives each choice's forecast for
 
 fn expect_table(text: Str, offered: Game, asker: Side) {
   expect text.lines()[1].ends_with("{asker.title} wins")
-  for i, choice in computer.choices(offered) {
+  for i, choice in computer.choices(offered).listed() {
     verb = if choice.slot.side == offered.picker { "Give" } else { "Keep" }
     outlook = choice.forecast
     wins = if asker is :red { outlook.red.wins } else { outlook.blue.wins }
@@ -62,6 +62,8 @@ fn shown_row(line: Str) -> ShownRow? {
   some(:play(:place(slot))) = command.parse(name) else panic("a row names its slot")
   ShownRow { slot, wins: wins.replace(",", "").to_int() else panic("a row counts its wins") }
 }
+
+fn has_starred_time(line: Str) -> Bool { shown_row(line) is not none and line.contains("*") }
 
 // What a hint says after its table and any footnote.
 fn remarks(text: Str) -> List<Text> {
@@ -93,14 +95,15 @@ fn losses_after(offered: Game, row: ShownRow) -> Int {
   if offered.mover() is :red { outlook.blue.wins } else { outlook.red.wins }
 }
 
-// Checks the hint for what to offer, and then for placing each piece. Returns how many needed a
-// line.
+// Checks what follows the table, in the hint for what to offer and then for placing each piece.
+// Returns how many needed a line.
 fn expect_remarks(start: Game) -> Int {
   expect remarks(hint(start)).is_empty()
   var needed = 0
   for offer in start.moves() {
     offered = start.after(offer)
     text = hint(offered)
+    expect text.contains("\n  * when it finishes") == text.lines()[2..].any(has_starred_time)
     if needed_remark(offered, text) is some(line) {
       needed += 1
       expect remarks(text) == [line]

@@ -26,6 +26,12 @@ pub fn is_endgame(game: Game) -> Bool { game.free_slots().size <= endgame_turns 
 // A slot for the piece on offer, and how the race looks once it's there.
 pub data Placement { slot: Slot, forecast: Forecast }
 
+// The placer's pair of choices for the piece on offer: the best slot on their own ramp, and the
+// best on the picker's. A full ramp has none.
+pub data Choices { keep: Placement?, give: Placement? }
+
+pub fn Choices.listed(self) -> List<Placement> { [@keep, @give].filter_map(choice => choice) }
+
 // What a move is worth to the mover: in the last turns, the lead that it can then force, and before
 // them, what the counts say.
 pub type Merit = forced(Lead) | counted(Counts)
@@ -78,16 +84,16 @@ fn best_first<T>(take judged: List<(T, Merit)>) -> List<(T, Merit)> {
   judged
 }
 
-// The placer's pair of choices for the piece on offer: the best slot on their own ramp, and the
-// best on the picker's. A full ramp leaves only one.
-pub fn choices(game: Game) -> List<Placement> {
-  claim every choice in result { is_faithful(choice, game) }
+pub fn choices(game: Game) -> Choices {
+  claim every choice in result.listed() { is_faithful(choice, game) }
+  claim if result.keep is some(keep) { keep.slot.side == game.mover() }
+  claim if result.give is some(give) { give.slot.side != game.mover() }
 
   // A ramp with a free slot has a choice, and before the last four turns, none of its slots is
   // better.
   claim every slot: Slot {
     if game.piece_at(slot) is none {
-      any choice in result {
+      any choice in result.listed() {
         choice.slot.side == slot.side
           and (is_late(game) or net_wins(game, slot) <= net_wins(game, choice.slot))
       }
@@ -95,7 +101,7 @@ pub fn choices(game: Game) -> List<Placement> {
   }
 
   placer = game.mover()
-  [best_on_ramp(game, placer), best_on_ramp(game, placer.other())].filter_map(best => best)
+  Choices { keep: best_on_ramp(game, placer), give: best_on_ramp(game, placer.other()) }
 }
 
 fn best_on_ramp(game: Game, side: Side) -> Placement? {
@@ -135,7 +141,7 @@ fn best_placement(game: Game) -> Placement {
   claim is_faithful(result, game)
   claim if not is_late(game) { is_best_slot(game, result.slot) }
 
-  best_of(choices(game), game) else panic("an unfinished game has a free slot")
+  best_of(choices(game).listed(), game) else panic("an unfinished game has a free slot")
 }
 
 // The allowed moves, in the order that settles a tie. That's the prompt's order, except that before

@@ -16,10 +16,10 @@ test "the computer blocks the picker's ramp with a tall hump" {
 
 test "the pair of choices is to keep or to give, until one ramp is full" {
   open = samples.built([0, 1, none, none], [2, 3, none, none]).after(:offer(4))
-  expect choices(open).map(choice => choice.slot.side) == [:blue, :red]
+  expect choices(open).listed().map(choice => choice.slot.side) == [:blue, :red]
 
   forced = samples.built([0, none, none, none], [1, 2, 3, 5]).after(:offer(4))
-  expect choices(forced).map(choice => choice.slot.side) == [:red]
+  expect choices(forced).listed().map(choice => choice.slot.side) == [:red]
 }
 
 // Blue's wins less its losses, in the best of all the slots for a piece that Red offers.
@@ -108,7 +108,7 @@ test "in the last four turns, each of the pair of choices is the best slot on it
     start = samples.played(seed, 4)
     game = start.after(start.moves()[seed % 6])
     sign = if game.mover() is :red { 1 } else { -1 }
-    for choice in choices(game) {
+    for choice in choices(game).listed() {
       slots = game.free_slots().filter(slot => slot.side == choice.slot.side)
       margins = slots.map(slot => sign * best_margin(game.after(:place(slot))))
       expect margins.max() == sign * best_margin(game.after(:place(choice.slot)))
@@ -144,7 +144,7 @@ test "wins less losses count first, and a tie goes to the wider lead in mean tim
 test "when every slot wins every race, the computer takes the quickest" {
   game = samples.built([0, 1, none, none], [8, none, none, none], picker: :blue).after(:offer(2))
   for move in game.moves() { expect forecast.forecast(game.after(move)).blue.wins == 0 }
-  expect choices(game).map(choice => choice.slot.section) == [2, 3]
+  expect choices(game).listed().map(choice => choice.slot.section) == [2, 3]
 }
 
 // Ranks a slot for the placer, without the computer's own `counts` or `race.lead`.
