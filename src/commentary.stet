@@ -29,8 +29,7 @@ fn event(final: Race, side: Side, section: Section) -> Text? {
   piece = final.ramp(side)[section]
   match final.run(side).outcome {
     :stalled(at) if at < section => none
-    :stalled(at) if at == section =>
-      "{side.title} stalls on a {if piece is :rise(_) { "rise" } else { "hump" }}"
+    :stalled(at) if at == section => "{side.title} stalls on a {words.kind(piece)}"
     :stalled(_) | :finished(_) => "{side.title} {action(piece)}"
   }
 }

@@ -18,6 +18,14 @@ pub type Piece = slope(Height) | flat | hump(Height) | rise(Height)
 
 pub type Ramp = [Piece; sections]
 
+// A flat has none.
+pub fn Piece.height(self) -> Height? {
+  match self {
+    :slope(height) | :hump(height) | :rise(height) => height
+    :flat => none
+  }
+}
+
 // How far the piece's end is below its beginning. For a rise, that's negative.
 pub fn Piece.descent(self) -> Int {
   match self {

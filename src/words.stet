@@ -17,24 +17,23 @@ pub fn move(choice: Move) -> Text {
   }
 }
 
-// For a sentence.
-pub fn piece(shape: Piece) -> Text {
-  match shape {
-    :slope(height) => "{height} cm slope"
-    :flat => "flat"
-    :hump(height) => "{height} cm hump"
-    :rise(height) => "{height} cm rise"
-  }
+pub table kind(shape: Piece) -> Str {
+  :slope(_) => "slope"
+  :flat     => "flat"
+  :hump(_)  => "hump"
+  :rise(_)  => "rise"
 }
 
-// For a table or a picture.
+// For a sentence.
+pub fn piece(shape: Piece) -> Text {
+  height = shape.height() else return kind(shape)
+  "{height} cm {kind(shape)}"
+}
+
+// For a table or a list.
 pub fn label(shape: Piece) -> Text {
-  match shape {
-    :slope(height) => "slope {height}"
-    :flat => "flat"
-    :hump(height) => "hump {height}"
-    :rise(height) => "rise {height}"
-  }
+  height = shape.height() else return kind(shape)
+  "{kind(shape)} {height}"
 }
 
 pub fn millionths(amount: Int, places: Int) -> Text {
