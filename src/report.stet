@@ -1,14 +1,12 @@
 // The report after a race: each ball's splits, what decided it, and the move that lost it.
 import unicode
+import ./analysis { Stall }
 import ./history { History }
 import ./physics { Split }
 import ./race { Race, Side, Slot }
-import ./track { Piece, Ramp, Section, launch_drop, sections }
+import ./track { Piece, launch_drop }
 import ./turning_point { TurningPoint }
 import ./words
-
-// The yardstick for telling which of two pieces stands out.
-const ordinary_piece: Piece = :slope(40)
 
 pub fn report(final: Race) -> Text {
   [splits_table(final, :red), splits_table(final, :blue), findings(final).join("\n")].join("\n")
@@ -73,119 +71,48 @@ fn speed(split: Split) -> Text { "{words.millionths(split.speed(), 2)} m/s" }
 
 fn findings(final: Race) -> List<Text> {
   winner = final.winner() else return ["In a draw, there's no deciding piece."]
-  loser = winner.other()
-  if final.run(loser).outcome is :stalled(section) {
-    return stall_findings(final, Slot { side: loser, section })
+  match analysis.find_stall(final, winner.other()) {
+    some(stall) => stall_findings(final, stall)
+    none => time_findings(final, winner)
   }
+}
 
+fn time_findings(final: Race, winner: Side) -> List<Text> {
   var lines: List<Text> = [
-    "{winner.title} took the lead for good in section {lead_taken(final, winner) + 1}.",
+    "{winner.title} took the lead for good in section {analysis.lead_taken(final, winner) + 1}.",
   ]
-  extra = final.run(winner).splits[sections].distance - final.run(loser).splits[sections].distance
-  if extra >= physics.micrometers_per_cm {
+  if analysis.extra_length(final, winner) is some(extra) {
     lines.push(
       "{winner.title}'s track was {words.millionths(extra, 2)} m longer, but speed made up for it."
     )
   }
 
-  slot = deciding_slot(final, winner)
+  slot = analysis.deciding_slot(final, winner)
   opposite = Slot { ..slot, side: slot.side.other() }
-  lines.push("The deciding piece was {piece_in(final, slot)}.")
-  lines.push(
-    "Swap it with {piece_in(final, opposite)}, and {result_of(swapped(final, slot.section), winner)}."
-  )
+  rerun = analysis.swapped(final, slot.section)
+  lines.push(deciding_piece(final, slot))
+  lines.push("Swap it with {piece_in(final, opposite)}, and {result_of(rerun, winner)}.")
   lines
 }
 
-fn stall_findings(final: Race, stall: Slot) -> List<Text> {
-  proved require final.run(stall.side).outcome == :stalled(stall.section)
-
-  ramp = final.ramp(stall.side)
-  depth = final.run(stall.side).splits[stall.section].depth
-  blamed = Slot { ..stall, section: blamed_section(ramp, stall.section) }
-  reason = if blamed != stall {
-    "It left the ball {depth} cm below the start, too slow for {piece_in(final, stall)}."
-  } else if ramp[..stall.section].find_where(piece => piece is :rise(_)) is some(section) {
-    // A box has only one rise, so this stall was on a hump.
-    "The ball would have stalled there even without {piece_in(final, Slot { ..stall, section })}."
-  } else {
-    "The ball had dropped only {depth} cm, so it climbed that far and rolled back."
+fn stall_findings(final: Race, stall: Stall) -> List<Text> {
+  reason = match stall.cause {
+    :too_high =>
+      "The ball had dropped only {stall.depth} cm, so it climbed that far and rolled back."
+    :too_high_anyway(rise) =>
+      "The ball would have stalled there even without {piece_in(final, rise)}."
+    :slowed_by(_) => "It left the ball {stall.depth} cm below the start, too slow for {piece_in(final, stall.slot)}."
   }
 
-  ["The deciding piece was {piece_in(final, blamed)}.", reason]
+  [deciding_piece(final, stall.deciding_slot()), reason]
 }
 
-// Whether one section is a rise and a later one a hump, which the ball would get over with a flat
-// in the rise's place.
-spec fn is_rise_at_fault(ramp: Ramp, rise: Section, hump: Section) -> Bool {
-  rise < hump
-    and ramp[rise] is :rise(_)
-    and ramp[hump] is :hump(_)
-    and physics.gets_through(physics.with_flat(ramp, rise), hump)
-}
-
-// Finds the deciding piece on a ramp whose ball stalled.
-fn blamed_section(ramp: Ramp, stall: Section) -> Section {
-  proved require physics.roll(ramp).outcome == :stalled(stall)
-
-  // A hump is never blamed for a stall that a flat in the rise's place would have prevented.
-  claim every rise: Section {
-    if is_rise_at_fault(ramp, rise, stall) { result != stall }
-  }
-
-  // Only such a rise takes the blame from the piece that the ball stalled on.
-  claim result == stall or is_rise_at_fault(ramp, result, stall)
-
-  :hump(crest) = ramp[stall] else return stall
-  depth = physics.roll(ramp).splits[stall].depth
-  prove every rise in 0..stall {
-    is_rise_at_fault(ramp, rise, stall) == (ramp[rise] is :rise(height) and crest < depth + height)
-  } by {
-    physics.a_flat_saves_the_climb(ramp, rise, stall)
-  }
-
-  ramp[..stall].find_where(piece => piece is :rise(height) and crest < depth + height) else stall
+fn deciding_piece(final: Race, slot: Slot) -> Text {
+  "The deciding piece was {piece_in(final, slot)}."
 }
 
 fn piece_in(final: Race, slot: Slot) -> Text {
   "the {words.piece(final.ramp(slot.side)[slot.section])} in {words.slot(slot)}"
-}
-
-fn lead_taken(final: Race, winner: Side) -> Section {
-  var section: Section = sections - 1
-  while section > 0 and final.standing_after(section - 1) is :ahead(side, _) and side == winner {
-    section -= 1
-  }
-
-  section
-}
-
-// Finds the section where swapping the two pieces would cost the winner most. Of those two, the
-// deciding one is the one that it would cost more to replace with an ordinary piece.
-fn deciding_slot(final: Race, winner: Side) -> Slot {
-  var slots = List<Slot>()
-  for section in 0..sections {
-    if final.red[section] == final.blue[section] { continue }
-    for side in Side.all { slots.push(Slot { side, section }) }
-  }
-
-  deciding = slots.min_by(slot => {
-    after_swap = swapped(final, slot.section).lead(winner)
-    (after_swap, replaced(final, slot, ordinary_piece).lead(winner))
-  })
-
-  deciding else panic("ramps that are alike have no winner")
-}
-
-fn swapped(take final: Race, section: Section) -> Race {
-  swap(edit final.red[section], edit final.blue[section])
-  final
-}
-
-fn replaced(take final: Race, slot: Slot, piece: Piece) -> Race {
-  edit ramp = if slot.side is :red { final.red } else { final.blue }
-  ramp[slot.section] = piece
-  final
 }
 
 fn result_of(rerun: Race, real_winner: Side) -> Text {

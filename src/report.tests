@@ -1,6 +1,7 @@
 import ./game
 import ./games
 import ./samples { blocked, steep, straight }
+import ./track { Ramp, Section, sections }
 
 test "a stall is put down to its hump" {
   text = report(Race { red: straight, blue: blocked })
@@ -72,11 +73,6 @@ test "any stall on a ramp with a rise is explained by what a flat in its place w
   }
 }
 
-test "the loser's bad piece can decide, but a piece that both have can't" {
-  final = Race { red: [:flat, :slope(30), :flat, :flat], blue: [:flat, :hump(25), :flat, :flat] }
-  expect deciding_slot(final, :red) == Slot { side: :blue, section: 1 }
-}
-
 test "a draw has no deciding piece" {
   ramp = each(steep, blocked)
   expect findings(Race { red: ramp, blue: ramp }) == ["In a draw, there's no deciding piece."]
@@ -142,48 +138,6 @@ test "the winner's track is only called longer if it's so by a centimeter" {
   expect report(final).contains("longer") == (height == 15)
   expect not report(Race { red: straight, blue: [:flat, :flat, :flat, :slope(150)] })
     .contains("longer")
-}
-
-// Races between random builders in which both balls finish, each with its winner.
-fn races_won_on_time() -> List<(Race, Side)> {
-  List.filled_by(200, seed => samples.played(seed, 8).race()).filter_map(final => {
-    if final.lead(:red).finishes != 0 { return none }
-    (final, try final.winner())
-  })
-}
-
-test "the lead is taken for good just after the last split at which the winner wasn't ahead" {
-  for (final, winner) in races_won_on_time() {
-    own = final.run(winner).splits
-    rival = final.run(winner.other()).splits
-    taken = lead_taken(final, winner)
-    expect own[taken].time >= rival[taken].time
-    for split in taken + 1..=sections { expect own[split].time < rival[split].time }
-  }
-}
-
-// The winner's lead if these two pieces had been in that section.
-fn lead_with(final: Race, winner: Side, section: Section, red: Piece, blue: Piece) -> race.Lead {
-  var rerun = final
-  rerun.red[section] = red
-  rerun.blue[section] = blue
-  rerun.lead(winner)
-}
-
-test "the deciding piece is in the costliest section to swap, and is the costlier to replace" {
-  for (final, winner) in races_won_on_time() {
-    Slot { side, section } = deciding_slot(final, winner)
-    (red, blue) = (final.red[section], final.blue[section])
-    expect red != blue
-    for other in 0..sections {
-      expect lead_with(final, winner, section, blue, red)
-        <= lead_with(final, winner, other, final.blue[other], final.red[other])
-    }
-
-    without_red = lead_with(final, winner, section, :slope(40), blue)
-    without_blue = lead_with(final, winner, section, red, :slope(40))
-    expect if side is :red { without_red <= without_blue } else { without_blue <= without_red }
-  }
 }
 
 test "in a draw with no turning point, neither builder had a sure win" {
