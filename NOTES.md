@@ -11,7 +11,7 @@
 7. A turning point is true: each move that's listed keeps a sure win, no other move there does, and
    "never had a sure win" means never.
 8. Practice never changes a counted race, or who takes the match.
-9. The report never blames a hump for a stall on it that a flat in the rise's place would have
+9. A hump is never the deciding piece for a stall on it that a flat in the rise's place would have
    prevented, whatever comes later on the ramp.
 10. The picture has one mark in each column, and draws no slope or rise like a flat. A rise's last
     mark is in the ball's line or above it exactly when the rise ends level with the start or higher.

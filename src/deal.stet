@@ -12,15 +12,23 @@ pub type Deal = [Piece; box_size]
 const slope_heights: List<Height> = [10, 20, 30, 40, 50, 60, 70, 80, 100, 120]
 const hump_heights: List<Height> = [10, 15, 20, 25]
 
-// Only this hump can stop a ball. That leaves no race to watch, so it's kept rare.
+// Only this hump is too high for the launch alone, though after a rise any hump may stop a ball. A
+// stall leaves no race to watch, so this one is kept rare.
 const tall_hump: Piece = :hump(35)
 const boxes_per_tall_hump = 6
 
-// Six slopes from the steepest down, two flats and two humps.
+// A box has its slopes first, from the steepest down, then its flats, and then its humps.
+const slope_count = 6
+const flat_count = 2
+const hump_count = 2
+const first_hump = slope_count + flat_count
+
 pub fn deal(edit rng: random.Rng) -> Deal {
+  slopes = rng.sample(slope_heights, slope_count).sorted().reversed()
+  humps = rng.sample(hump_heights, hump_count).sorted()
   var pieces: Deal = [:flat; box_size]
-  for i, height in rng.sample(slope_heights, 6).sorted().reversed() { pieces[i] = :slope(height) }
-  for i, height in rng.sample(hump_heights, 2).sorted() { pieces[8 + i] = :hump(height) }
+  for i, height in slopes { pieces[i] = :slope(height) }
+  for i, height in humps { pieces[first_hump + i] = :hump(height) }
   if rng.below(boxes_per_tall_hump) == 0 { pieces[box_size - 1] = tall_hump }
   pieces
 }
@@ -28,10 +36,11 @@ pub fn deal(edit rng: random.Rng) -> Deal {
 pub type RiseHeight = Int where 1 <= it <= 100
 
 // Players know it as H.
-const second_flat: PieceId = 7
+const second_flat: PieceId = slope_count + 1
 
 // A rise, if there's one, takes the place of the second flat.
 pub fn with_rise(take pieces: Deal, rise: RiseHeight?) -> Deal {
+  // H is written as 7 here, so that a slip in `second_flat` is caught.
   claim every id: PieceId {
     result[id] == if id == 7 and rise is some(height) { :rise(height) } else { (old pieces)[id] }
   }

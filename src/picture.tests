@@ -47,7 +47,7 @@ test "half-built ramps" {
     """
 }
 
-test "any ramps fit in 80 columns, with one mark in each of their own" (
+test "ramps with no rise fit in 80 columns, with one mark in each of their own" (
   seed: Int,
   turns: samples.Turns,
 ) {

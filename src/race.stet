@@ -50,7 +50,8 @@ pub fn winner(red: Outcome, blue: Outcome) -> Side? {
   }
 }
 
-// How far a ball is ahead of its rival. Being the only one to finish outranks any lead in time.
+// How far a ball is ahead of its rival. Being the only one to finish outranks any lead in time, so
+// `finishes` comes first. It's 1 if only this ball finishes, -1 if only its rival does, and else 0.
 pub data Lead { finishes: Int, time: Int }
 
 pub Lead is Ordered

@@ -3,7 +3,7 @@ import ./games
 import ./samples { blocked, steep, straight }
 import ./track { Ramp, Section, sections }
 
-test "a stall is put down to its hump" {
+test "with no rise, a stall is put down to its hump" {
   text = report(Race { red: straight, blue: blocked })
   expect text.ends_with("""
     B2      hump 35       -  2.05 m/s    stalled
@@ -23,7 +23,7 @@ test "a stall on a rise is put down to the rise" {
     """)
 }
 
-test "a stall on a hump after a rise is put down to the rise, with the depth that it left" {
+test "a rise that left the ball too slow for a hump decides, with the depth that it left" {
   expect findings(Race { red: [:rise(20), :hump(15), :flat, :flat], blue: straight }) == [
     "The deciding piece was the 20 cm rise in R1.",
     "It left the ball 10 cm below the start, too slow for the 15 cm hump in R2.",
@@ -123,7 +123,7 @@ test "Blue's win is explained as Red's would be" {
   ]
 }
 
-test "a stalled ball's drop is the depth at its hump" {
+test "a stalled ball's drop is its depth where the piece that stops it begins" {
   late_hump: Ramp = [:slope(10), :slope(5), :hump(50), :slope(20)]
   expect findings(Race { red: late_hump, blue: straight }) == [
     "The deciding piece was the 50 cm hump in R3.",

@@ -9,6 +9,8 @@ import ./track { Ramp, sections }
 // A ball that stalls has no time.
 fn finish_time(ramp: Ramp) -> Int? { physics.roll(ramp).outcome.time() }
 
+// This is `race.winner` over again, for one side and on bare times, which are all that the solver
+// keeps of a ramp. `sure_win_is_real` proves that the two agree.
 fn is_sooner(own: Int?, rival: Int?) -> Bool {
   own is some(time) and not (rival is some(rival_time) and rival_time <= time)
 }
