@@ -20,12 +20,10 @@
 
 ### The track and the race
 - A box holds six different slopes, two flats and two different humps, so two pieces are left over.
-- Each ramp has a fixed launch, 50 cm wide, and then four sections, each 1 m wide. The ramps may end
-  at different heights.
+- The launch is 50 cm wide, and each section 1 m. The ramps may end at different heights.
 - The ball is solid, rolls without slipping, loses no energy and never leaves the track.
 - Without a rise, only the 35 cm hump can stall a ball, and about one box in six has it. After a
   rise, any hump may. The commentary says `stalls on a hump` or `stalls on a rise`.
-- A dead heat is a draw, and so are two stalls.
 - Equal wins draw a match, and two wins by a stall are equal, whatever their times.
 
 ### The computer and its hints
@@ -54,9 +52,8 @@
   row.
 - Times are shown to the millisecond. A gap is shown to the microsecond if it's under a millisecond,
   or if a match's two margins differ but would look the same.
-- The last piece goes into the last slot without a question.
-- Practice is only offered after a report, and starts with the board and the question. If a piece is
-  already on offer, the computer doesn't name its pair of slots again.
+- Practice starts with the board and the question. If a piece is already on offer, the computer
+  doesn't name its pair of slots again.
 - An empty answer to a yes-or-no question is a yes. An unclear one, even `help`, gets the question
   again.
 - `quit` or the end of the input ends the program at any question, with exit code 0. A wrong option
